@@ -1,0 +1,99 @@
+// Reads the translator's captions from a SubRip (.srt) file.
+import ./cue_file
+
+// SubRip has two digits for the hour.
+pub type Milliseconds = Int where 0 <= it < 100 * 60 * 60 * 1000
+
+// `caption` is the number of the caption that it came from, and `ends_line` says that the
+// translator ended a line with it.
+pub data Word { text: Text, caption: Int, ends_line: Bool }
+
+pub data Caption { number: Int, start: Milliseconds, end: Milliseconds, words: List<Word> }
+  where start < end, words.size > 0
+
+pub table Problem   | message: Str {
+  no_number         | "expected a caption's number"
+  no_times          | "expected times, such as 00:01:02,500 --> 00:01:05,000"
+  no_duration       | "the caption has to end after it starts"
+  overlap           | "the caption starts before the one above it has ended"
+  no_blank_line     | "a blank line is missing above this caption"
+  control_character | "a cue file can't hold control characters"
+}
+
+pub data InvalidLine { line: Int, problem: Problem }
+
+fn invalid(index: Size, problem: Problem) -> InvalidLine {
+  InvalidLine { line: index + 1, problem }
+}
+
+fn parse_field(text: Str, digits: Int, limit: Int) -> Int? {
+  number = try text.parse_digits(10)
+  if text.size == digits and number < limit { Int(number) } else { none }
+}
+
+fn parse_time(text: Str) -> Milliseconds? {
+  [hour, minute, second, fraction] = text.trim().split_in(ascii_set(":,.")) else return none
+  hours = try parse_field(hour, digits: hour.size, limit: 100)
+  minutes = try parse_field(minute, digits: 2, limit: 60)
+  seconds = try parse_field(second, digits: 2, limit: 60)
+  milliseconds = try parse_field(fraction, digits: 3, limit: 1000)
+  ((hours * 60 + minutes) * 60 + seconds) * 1000 + milliseconds
+}
+
+fn parse_times(line: Str) -> (Milliseconds, Milliseconds)? {
+  (start, end) = line.cut_text("-->")
+  (try parse_time(start), try parse_time(try end))
+}
+
+// The subtitle machine has one typeface, so the old writer dropped these too.
+fn without_styles(line: Str) -> Text {
+  var plain: Text = line
+  for tag in ["<b>", "</b>", "<i>", "</i>", "<u>", "</u>"] { plain = plain.replace(tag, "") }
+  plain
+}
+
+fn parse_words(lines: [Str], from: Size, to: Size, caption: Int) -> List<Word> {
+  var words = List<Word>()
+  for index in from..to {
+    if parse_times(lines[index]) is not none { fail invalid(index, :no_blank_line) }
+    line = without_styles(lines[index]).replace("\t", " ")
+    if not cue_file.can_hold(line) { fail invalid(index, :control_character) }
+
+    texts = line.words().list()
+    for at, text in texts {
+      words.push(Word { text, caption, ends_line: at == texts.size - 1 })
+    }
+  }
+
+  words
+}
+
+// Reads the block in lines[from..to]. Returns none if it has no words, and so nothing to show.
+fn parse_block(lines: [Str], from: Size, to: Size) -> Caption? {
+  number = lines[from].trim().to_int() else fail invalid(from, :no_number)
+  times = lines.get(from + 1) else fail invalid(from + 1, :no_times)
+  (start, end) = parse_times(times) else fail invalid(from + 1, :no_times)
+  words = parse_words(lines, from + 2, to, number)
+  if words.is_empty() { return none }
+  if end <= start { fail invalid(from + 1, :no_duration) }
+  Caption { number, start, end, words }
+}
+
+pub fn parse(subrip: Str) -> List<Caption> {
+  lines = subrip.lines()
+  var captions = List<Caption>(), from = 0
+  while from < lines.size {
+    to = from + (lines[from..].find_where(line => line.trim().is_empty()) else (lines.size - from))
+    if from < to and parse_block(lines, from, to) is some(caption) {
+      if captions.last() is some(previous) and caption.start < previous.end {
+        fail invalid(from + 1, :overlap)
+      }
+
+      captions.push(caption)
+    }
+
+    from = to + 1
+  }
+
+  captions
+}

@@ -1,0 +1,58 @@
+import tasks
+
+const sample =
+  "\u{feff}7\r\n00:00:01,000 --> 01:02:03.004\r\n<i>Été  là</i>\r\nfin\u{a0}!\r\n \r\n\r\n"
+
+test "a caption keeps its number, times, words and line ends" {
+  words: List<Word> = [
+    Word { text: "Été", caption: 7, ends_line: false },
+    Word { text: "là", caption: 7, ends_line: true },
+    Word { text: "fin\u{a0}!", caption: 7, ends_line: true },
+  ]
+
+  expect parse(sample) == [Caption { number: 7, start: 1000, end: 3_723_004, words }]
+}
+
+expect parse("").is_empty()
+expect parse("1\n00:00:01,000 --> 00:00:02,000\n<i></i>\n").is_empty()
+expect parse_time("99:59:59,999") == 359_999_999 and parse_time("1:00:00,000") == 3_600_000
+
+expect parse_time(each("100:00:00,000", "00:60:00,000", "00:00:01,5", "00:-1:00,000", ":00:00,000"))
+  is none
+
+test "each mistake is reported with its line" {
+  first = "1\n00:00:01,000 --> 00:00:02,000\nHello\n"
+  expect parse("{first}\nthere") fails InvalidLine { line: 5, problem: :no_number }
+  expect parse("{first}\n2") fails InvalidLine { line: 6, problem: :no_times }
+  expect parse("{first}a\x0cb") fails InvalidLine { line: 4, problem: :control_character }
+  expect parse("{first}\n2\n00:00:03,000 --> 00:00:03,000\nx") fails InvalidLine {
+    line: 6,
+    problem: :no_duration,
+  }
+
+  expect parse("{first}\n2\n00:00:01,999 --> 00:00:03,000\nx") fails InvalidLine {
+    line: 6,
+    problem: :overlap,
+  }
+
+  expect parse("{first}\n2\n00:00:00,000 --> 00:00:00,500\nx") fails InvalidLine {
+    line: 6,
+    problem: :overlap,
+  }
+
+  expect parse("{first}2\n00:00:02,000 --> 00:00:03,000\nx") fails InvalidLine {
+    line: 5,
+    problem: :no_blank_line,
+  }
+
+  expect parse("{first}\n2\n00:00:02,000 --> 00:00:03,000\nx").size == 2
+}
+
+test "damaged captions are read or refused, with no panic or hang" (position: u16, new_byte: u8?) {
+  var input = copy sample.bytes
+  index = Int(position) % input.size
+  if new_byte is some(byte) { input[index] = byte } else { input.truncate(index) }
+  tasks.isolated(limits: tasks.Limits { cpu: :total(1s) }, () => {
+    _ = parse(input.utf8_lossy()) catch InvalidLine(_) {}
+  })
+}
