@@ -1,0 +1,33 @@
+// What's left of a reel once its missing footage is taken out. Everything here is in ticks,
+// counted from the start of the complete film.
+
+// `end` is the first tick after the span.
+pub data Span { start: Int, end: Int } where 0 <= start < end
+
+pub fn Span.length(self) -> Int { @end - @start }
+
+pub fn Span.overlaps(self, other: Span) -> Bool { @start < other.end and other.start < @end }
+
+pub data Reel { surviving: List<Span> }
+
+// The gaps may be in any order, and may overlap.
+pub fn Reel.new(whole: Span, gaps: [Span]) -> Reel {
+  var surviving = List<Span>(), start = whole.start
+  for gap in gaps.sorted_by(gap => gap.start) {
+    end = min(gap.start, whole.end)
+    if start < end { surviving.push(Span { start, end }) }
+    start = max(start, gap.end)
+  }
+
+  if start < whole.end { surviving.push(Span { start, end: whole.end }) }
+  Reel { surviving }
+}
+
+pub fn Reel.shows(self, span: Span) -> Bool { @surviving.any(stretch => stretch.overlaps(span)) }
+
+// Returns how much of this reel has been projected when the film reaches `tick`.
+pub fn Reel.projected_by(self, tick: Int) -> Int {
+  @surviving.sum(stretch => tick.clamp(stretch.start, stretch.end) - stretch.start)
+}
+
+pub fn Reel.length(self) -> Int { @surviving.sum(stretch => stretch.length()) }

@@ -1,0 +1,16 @@
+type Tick = Int where 0 <= it <= 40
+data Draft { start: Tick, extra: Tick }
+
+fn Draft.span(self) -> Span { Span { start: @start, end: @start + 1 + @extra / 4 } }
+
+test "a reel matches one that's counted a tick at a time" (drafts: List<Draft>, probe: Draft) {
+  gaps = drafts.map(draft => draft.span())
+  ticks = List.filled_by(30, index => index + 5)
+  left = ticks.filter(tick => not gaps.any(gap => gap.start <= tick < gap.end))
+
+  reel = Reel(Span { start: 5, end: 35 }, gaps)
+  span = probe.span()
+  expect reel.length() == left.size
+  expect reel.projected_by(span.start) == left.count(tick => tick < span.start)
+  expect reel.shows(span) == left.any(tick => span.start <= tick < span.end)
+}
