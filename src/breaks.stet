@@ -6,8 +6,8 @@ import ./captions { Word }
 pub table Break    | cost: Int {
   new_speaker      | 0
   sentence         | 0
-  clause           | 40
-  translators_line | 60
+  clause           | 60
+  translators_line | 80
   plain            | 140
   after_short_word | 180  // It's likely to be an article or a preposition.
   inseparable      | 600  // It would strand a title, an initial or a punctuation mark.

@@ -4,3 +4,21 @@ import ./captions { Word }
 pub fn words_of(text: Str) -> List<Word> {
   captions.parse("1\n00:00:00,000 --> 00:00:01,000\n{text}")[0].words
 }
+
+// Generated text rarely has words or punctuation in it, so it's built from these.
+pub table Token | text: Str {
+  article       | "a "
+  noun          | "harbour "
+  accented      | "été "
+  wide          | "港町 "
+  comma         | "slowly, "
+  full_stop     | "gone. "
+  line_end      | "tonight\n"
+  speaker       | "yes.\n- "
+  escaped       | "a|b\\c* "
+  long          | "Donaudampfschifffahrtsgesellschaft "
+}
+
+pub type Tokens = List<Token> where it.size > 0
+
+pub fn text_of(tokens: Tokens) -> Text { tokens.map(token => token.text).join("").trim() }

@@ -1,0 +1,148 @@
+// Fits words onto a screen of two lines, and splits those that need more than one screenful.
+// A position is a place between words, so position 2 is after the second word.
+import unicode
+import ./breaks { Break }
+import ./captions { Word }
+
+pub const max_lines = 2
+
+pub type Columns = Int where it >= 1
+
+// These are weighed against a Break's cost.
+const cost_per_uneven_column = 4
+const cost_of_empty_screen = 240
+
+// `offsets` has the columns before each position, with a space after every word. `breaks` has the
+// break after each word but the last.
+type Measured { offsets: List<Int>, breaks: List<Break> }
+
+fn Measured.new(words: [Word]) -> Measured {
+  var offsets: List<Int> = [0], kinds = List<Break>()
+  for at, word in words {
+    offsets.push(offsets[at] + unicode.display_width(word.text) + 1)
+    if at > 0 { kinds.push(breaks.between(words[at - 1], word)) }
+  }
+
+  Measured { offsets, breaks: kinds }
+}
+
+fn Measured.word_count(self) -> Int { @offsets.size - 1 }
+
+fn Measured.width(self, start: Int, end: Int) -> Int { @offsets[end] - @offsets[start] - 1 }
+
+fn Measured.break_cost(self, position: Int) -> Int {
+  if 0 < position < @word_count() { @breaks[position - 1].cost } else { 0 }
+}
+
+// A word is never broken, so one alone is a line however wide it is.
+fn Measured.is_narrow_enough(self, start: Int, end: Int, columns: Columns) -> Bool {
+  end == start + 1 or @width(start, end) <= columns
+}
+
+fn Measured.fits_line(self, start: Int, end: Int, columns: Columns) -> Bool {
+  @is_narrow_enough(start, end, columns) and not @breaks[start..end - 1].has(:new_speaker)
+}
+
+// If it has only one line, `first_line_end` is `end`.
+data Screenful { first_line_end: Int, end: Int, cost: Int }
+
+fn Measured.wrap(self, start: Int, end: Int, columns: Columns) -> Screenful? {
+  if @fits_line(start, end, columns) { return Screenful { first_line_end: end, end, cost: 0 } }
+
+  var best: Screenful? = none
+  for middle in start + 1..end {
+    if not (@fits_line(start, middle, columns) and @fits_line(middle, end, columns)) { continue }
+    unevenness = (@width(start, middle) - @width(middle, end)).abs()
+    cost = @break_cost(middle) + unevenness * cost_per_uneven_column
+    keep_cheaper(edit best, Screenful { first_line_end: middle, end, cost })
+  }
+
+  best
+}
+
+fn keep_cheaper(edit best: Screenful?, other: Screenful) {
+  if best is some(current) and current.cost <= other.cost { return }
+  best = other
+}
+
+// It's squared so that two half-full screens are better than a full one and a stray word.
+fn emptiness_cost(width: Int, columns: Columns) -> Int {
+  percent_empty = max(100 - 100 * width / max_lines / columns, 0)
+  cost_of_empty_screen * percent_empty * percent_empty / 10_000
+}
+
+// Returns one screenful if that's enough, and otherwise the series that costs least.
+fn Measured.screenfuls(self, columns: Columns) -> List<Screenful> {
+  count = @word_count()
+  if @wrap(0, count, columns) is some(only) { return [only] }
+
+  // This has the best screenful to start at each position. Its cost includes those that follow it.
+  var best_from = List.filled(count + 1, Screenful { first_line_end: count, end: count, cost: 0 })
+  for start in reverse 0..count {
+    var best: Screenful? = none
+    for end in start + 1..=count {
+      wrapped = @wrap(start, end, columns) else break
+
+      // A poor break matters less between lines, which are seen together, than between cues.
+      own_cost = wrapped.cost / 4 + @break_cost(end) + emptiness_cost(@width(start, end), columns)
+      keep_cheaper(edit best, Screenful { ..wrapped, cost: own_cost + best_from[end].cost })
+    }
+
+    best_from[start] = best else panic("a single word always fits")
+  }
+
+  var series = List<Screenful>(), position = 0
+  while position < count {
+    series.push(best_from[position])
+    position = best_from[position].end
+  }
+
+  series
+}
+
+fn cut_at(words: [Word], ends: [Int]) -> List<List<Word>> {
+  var pieces = List<List<Word>>(), start = 0
+  for end in ends {
+    if start < end < words.size {
+      pieces.push(words[start..end])
+      start = end
+    }
+  }
+
+  pieces.push(words[start..])
+  pieces
+}
+
+// Returns the ends of the translator's own lines, if those fit on the screen.
+fn Measured.translators_line_ends(self, words: [Word], columns: Columns) -> List<Int>? {
+  var ends = List<Int>(), start = 0
+  for end in 1..=words.size {
+    if end < words.size and not words[end - 1].ends_line { continue }
+    if ends.size == max_lines or not @is_narrow_enough(start, end, columns) { return none }
+    ends.push(end)
+    start = end
+  }
+
+  ends
+}
+
+// Returns the words for each cue that they need.
+pub fn split(words: [Word], columns: Columns) -> List<List<Word>> {
+  require words.size > 0
+
+  measured = Measured(words)
+  if measured.translators_line_ends(words, columns) is not none { return [words] }
+  cut_at(words, measured.screenfuls(columns).map(screenful => screenful.end))
+}
+
+// Returns a cue's lines. There are more than two only if its words were too many for one cue.
+pub fn lines(words: [Word], columns: Columns) -> List<List<Word>> {
+  require words.size > 0
+
+  measured = Measured(words)
+  if measured.translators_line_ends(words, columns) is some(ends) { return cut_at(words, ends) }
+  screenfuls = measured.screenfuls(columns)
+  cut_at(words, screenfuls.flat_map(screenful => [screenful.first_line_end, screenful.end]))
+}
+
+pub fn line_text(line: [Word]) -> Text { line.map(word => word.text).join(" ") }
