@@ -1,0 +1,25 @@
+// The film's cues, in the order that they're shown. Frames here are the subtitle machine's.
+import ./captions { Word }
+
+// `reel` counts from 0, and `end` is the first frame after the cue.
+pub data Cue { reel: Size, start: Int, end: Int, words: List<Word> }
+
+pub type Schedule { pub readonly reel_frames: List<Int>, pub readonly cues: List<Cue> }
+
+pub fn Schedule.new(take reel_frames: List<Int>) -> Schedule { Schedule { reel_frames, cues: [] } }
+
+// Rounding can leave a very brief cue with no frames, and its words still have to be shown. So it's
+// given one frame, and cues that then need the same frame become one cue.
+pub fn Schedule.add(edit self, cue: Cue) {
+  require cue.reel < @reel_frames.size and @reel_frames[cue.reel] > 0
+  require 0 <= cue.start <= cue.end <= @reel_frames[cue.reel]
+  require if @cues.last() is some(last) { last.reel <= cue.reel }
+
+  start = min(cue.start, @reel_frames[cue.reel] - 1)
+  end = max(cue.end, start + 1)
+  if @cues.last() is some(last) and last.reel == cue.reel and start < last.end {
+    @cues[@cues.size - 1] = Cue { ..last, end: max(last.end, end), words: last.words + cue.words }
+  } else {
+    @cues.push(Cue { ..cue, start, end })
+  }
+}
