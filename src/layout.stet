@@ -10,6 +10,7 @@ pub type Columns = Int where it >= 1
 
 // These are weighed against a Break's cost.
 const cost_per_uneven_column = 4
+const cost_per_mistimed_column = 20
 const cost_of_empty_screen = 240
 
 // `offsets` has the columns before each position, with a space after every word. `breaks` has the
@@ -143,6 +144,34 @@ pub fn lines(words: [Word], columns: Columns) -> List<List<Word>> {
   if measured.translators_line_ends(words, columns) is some(ends) { return cut_at(words, ends) }
   screenfuls = measured.screenfuls(columns)
   cut_at(words, screenfuls.flat_map(screenful => [screenful.first_line_end, screenful.end]))
+}
+
+// Returns the best position from `earliest` on, for a break that should come after `ideal` columns.
+fn Measured.break_near(self, ideal: Int, earliest: Int) -> Int {
+  positions = List.filled_by(@offsets.size - earliest, index => earliest + index)
+  best = positions.min_by(position => {
+    @break_cost(position) + (@offsets[position] - ideal).abs() * cost_per_mistimed_column
+  })
+
+  best else panic("there's always a position after the last word")
+}
+
+// Shares the words out in proportion to the durations. A short duration may get none.
+pub fn divide(words: [Word], durations: [Int]) -> List<List<Word>> {
+  require durations.size > 0
+
+  measured = Measured(words)
+  total = durations.sum()
+  var shares = List<List<Word>>(), start = 0, elapsed = 0
+  for duration in durations[..durations.size - 1] {
+    elapsed += duration
+    end = measured.break_near(Int(i128(measured.offsets[words.size]) * elapsed / total), start)
+    shares.push(words[start..end])
+    start = end
+  }
+
+  shares.push(words[start..])
+  shares
 }
 
 pub fn line_text(line: [Word]) -> Text { line.map(word => word.text).join(" ") }
