@@ -1,0 +1,77 @@
+// Lists what the translator should look at before the screening.
+import unicode
+import ./captions { Caption, Word }
+import ./layout { Columns, line_text }
+import ./prints { Print }
+import ./retiming
+import ./schedule { Cue }
+import ./timebase { machine_fps }
+
+pub type CharactersPerSecond = Int where it >= 1
+
+// However short its text is, a cue takes five sixths of a second to notice and read.
+const min_frames = 20
+
+pub type Finding =
+  | missing(Caption)
+  | shortened(Caption)
+  | too_brief(Cue, needed: Int)
+  | too_large(Cue)
+
+fn frames_to_read(words: [Word], speed: CharactersPerSecond) -> Int {
+  max((unicode.grapheme_count(line_text(words)) * machine_fps).ceil_div(speed), min_frames)
+}
+
+fn fits_screen(words: [Word], columns: Columns) -> Bool {
+  lines = layout.lines(words, columns)
+  lines.size <= layout.max_lines
+    and lines.all(line => unicode.display_width(line_text(line)) <= columns)
+}
+
+fn loses_footage(caption: Caption, print: Print) -> Bool {
+  span = retiming.footage_of(caption, print)
+  print.reels.sum(reel => reel.projected_by(span.end) - reel.projected_by(span.start))
+    < span.length()
+}
+
+pub fn on_footage(captions: [Caption], print: Print) -> List<Finding> {
+  var findings = List<Finding>()
+  for caption in captions {
+    if retiming.is_missing(caption, print) {
+      findings.push(:missing(caption))
+    } else if loses_footage(caption, print) {
+      findings.push(:shortened(caption))
+    }
+  }
+
+  findings
+}
+
+pub fn on_reading(cues: [Cue], columns: Columns, speed: CharactersPerSecond) -> List<Finding> {
+  var findings = List<Finding>()
+  for cue in cues {
+    needed = frames_to_read(cue.words, speed)
+    if cue.end - cue.start < needed { findings.push(:too_brief(cue, needed)) }
+    if not fits_screen(cue.words, columns) { findings.push(:too_large(cue)) }
+  }
+
+  findings
+}
+
+// A cue that was joined from several captions names them all, as in "caption 4+5".
+fn locate(cue: Cue) -> Text {
+  numbers = cue.words.chunks_by(word => word.caption).map(run => "{run[0].caption}").join("+")
+  "caption {numbers}, reel {cue.reel + 1}, frame {cue.start}"
+}
+
+pub fn Finding.line(self) -> Text {
+  match self {
+    :missing(caption) => "missing: caption {caption.number}: {line_text(caption.words)}\n"
+    :shortened(caption) => "shortened: caption {caption.number}: {line_text(caption.words)}\n"
+    :too_brief(cue, needed) => {
+      shortfall = "has {cue.end - cue.start} of the {needed} frames it needs"
+      "too brief: {locate(cue)}, {shortfall}: {line_text(cue.words)}\n"
+    }
+    :too_large(cue) => "too large: {locate(cue)}: {line_text(cue.words)}\n"
+  }
+}
