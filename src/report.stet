@@ -66,12 +66,12 @@ fn locate(cue: Cue) -> Text {
 
 pub fn Finding.line(self) -> Text {
   match self {
-    :missing(caption) => "missing: caption {caption.number}: {line_text(caption.words)}\n"
-    :shortened(caption) => "shortened: caption {caption.number}: {line_text(caption.words)}\n"
+    :missing(caption) => "missing: caption {caption.number}: {line_text(caption.words)}"
+    :shortened(caption) => "shortened: caption {caption.number}: {line_text(caption.words)}"
     :too_brief(cue, needed) => {
       shortfall = "has {cue.end - cue.start} of the {needed} frames it needs"
-      "too brief: {locate(cue)}, {shortfall}: {line_text(cue.words)}\n"
+      "too brief: {locate(cue)}, {shortfall}: {line_text(cue.words)}"
     }
-    :too_large(cue) => "too large: {locate(cue)}: {line_text(cue.words)}\n"
+    :too_large(cue) => "too large: {locate(cue)}: {line_text(cue.words)}"
   }
 }

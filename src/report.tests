@@ -14,15 +14,15 @@ test "a cue is too brief if it's even one frame short" {
 
   expect lines_for(20, words_of("No.")).is_empty()
   expect lines_for(19, words_of("No."))
-    == ["too brief: caption 1, reel 2, frame 100, has 19 of the 20 frames it needs: No.\n"]
+    == ["too brief: caption 1, reel 2, frame 100, has 19 of the 20 frames it needs: No."]
 }
 
 test "a cue that can't fit the screen is reported, with each of its captions" {
   long = "x".repeat(43)
-  expect lines_for(200, words_of(long)) == ["too large: caption 1, reel 2, frame 100: {long}\n"]
+  expect lines_for(200, words_of(long)) == ["too large: caption 1, reel 2, frame 100: {long}"]
 
   joined = words_of("- A.\n- B.") + [Word { text: "-C.", caption: 2, ends_line: true }]
-  expect lines_for(200, joined) == ["too large: caption 1+2, reel 2, frame 100: - A. - B. -C.\n"]
+  expect lines_for(200, joined) == ["too large: caption 1+2, reel 2, frame 100: - A. - B. -C."]
 }
 
 test "a caption is reported if it loses any footage" {
@@ -33,9 +33,9 @@ test "a caption is reported if it loses any footage" {
   (start, end, expected): (Milliseconds, Milliseconds, Str) = each(
     (1000, 2000, ""),
     (9000, 11_000, ""),
-    (2000, 4000, "missing: caption 9: Gone.\n"),
-    (1999, 4000, "shortened: caption 9: Gone.\n"),
-    (19_000, 20_001, "shortened: caption 9: Gone.\n"),
+    (2000, 4000, "missing: caption 9: Gone."),
+    (1999, 4000, "shortened: caption 9: Gone."),
+    (19_000, 20_001, "shortened: caption 9: Gone."),
   )
 
   findings = on_footage([Caption { number: 9, start, end, words: words_of("Gone.") }], print)

@@ -1,0 +1,119 @@
+// These tests run the real main on a simulated machine.
+import glue
+import server/scenarios {
+  CommandResult, check_all_or_nothing, check_concurrent, read_file, run_command, write_file,
+}
+import ./cue_file { CueFile }
+import ./old_reader { OldReader }
+
+const example_captions: [u8] = embed "../example/harbour.srt"
+const example_print: [u8] = embed "../example/print.json"
+
+fn with_tool(scene: fn()) {
+  scenarios.run(
+    main,
+    autostart: false,
+    files: [("c.srt", example_captions), ("p.json", example_print)],
+    scene,
+  )
+}
+
+fn cue_file_of(records: Str) -> Text { records.replace("\n", "\r\n") + "\r\n" }
+
+test "the example is retimed, split, divided and reported" with scenarios {
+  expected_report = """
+    missing: caption 3: Light the lamp.
+    shortened: caption 4: - Did you hear that? - Only the wind.
+    too brief: caption 4, reel 1, frame 1800, has 30 of the 53 frames it needs: - Did you hear that? - Only the wind.
+
+    """
+
+  with_tool(() => {
+    expect run_command("c.srt p.json out") == CommandResult { stdout: expected_report }
+    expect read_file("out/report.txt") == expected_report
+    expect read_file("out/reel-01.cue") == cue_file_of("""
+      FESTCUE 1
+      TITLE The Harbour
+      REEL 01 OF 02
+      FRAMES 017880
+      CUE 000120 000194 The boats are late.*34
+      CUE 000240 000387 Nobody has seen them since the storm,|and the radio has been silent all day.*F2
+      CUE 000388 000479 We should have asked|Dr. Aalto about the tides.*6F
+      CUE 001800 001829 - Did you hear that?|- Only the wind.*11
+      CUE 017820 017879 Come inside now,*6F
+      END 0005
+      """)
+    expect read_file("out/reel-02.cue") == cue_file_of("""
+      FESTCUE 1
+      TITLE The Harbour
+      REEL 02 OF 02
+      FRAMES 014400
+      CUE 000000 000059 the rain is getting worse.*22
+      CUE 013500 013589 There! A sail!*04
+      END 0002
+      """)
+  })
+}
+
+test "the screen's width and the reading speed can be chosen" with scenarios {
+  with_tool(() => {
+    expect not run_command("c.srt p.json out --columns 70 --reading-speed 30").stdout
+      .contains("brief")
+    expect read_file("out/reel-01.cue") is some(file) and file.contains("CUE 000240 000479 ")
+  })
+}
+
+fn expect_refusal(arguments: Str, exit_code: u8, message: Str) {
+  expect run_command(arguments) == CommandResult { exit_code, stderr: "cuewriter: {message}\n" }
+  expect read_file("out/reel-01.cue") is none
+}
+
+test "bad input is refused, and nothing is saved" with scenarios {
+  with_tool(() => {
+    expect_refusal("x p.json out", 2, "x: no such file or folder")
+    expect_refusal("p.json c.srt out", 2, "p.json: line 1: expected a caption's number")
+
+    write_file("late.srt", "8\n02:00:00,000 --> 02:00:01,000\nEnd")
+    expect_refusal("late.srt p.json out", 2, "caption 8 starts after the last reel ends")
+
+    write_file("p.json", example_print.replace("1500,", "14990,"))
+    expect_refusal("c.srt p.json out", 2, `p.json: "reels[0]": has missing footage past its end`)
+  })
+}
+
+test "a folder with files in it is left alone" with scenarios {
+  with_tool(() => {
+    write_file("out/reel-02.cue", "earlier")
+    expect_refusal("c.srt p.json out", 3, "can't create out: it already exists")
+    expect read_file("out/reel-02.cue") == "earlier"
+  })
+}
+
+type RefusingReader {}
+
+RefusingReader is OldReader {
+  fn read_reel(self, _contents: [u8]) -> CueFile fails glue.LibraryError {
+    fail glue.LibraryError { message: "bad checksum" }
+  }
+}
+
+test "nothing is saved if the old reader refuses a file"
+    with scenarios, OldReader = RefusingReader {} {
+  with_tool(() => {
+    expect_refusal(
+      "c.srt p.json out",
+      1,
+      "nothing was saved, because the old reader refused reel-01.cue: bad checksum",
+    )
+  })
+}
+
+test "whatever fails, the folder has every reel or doesn't exist" with scenarios {
+  with_tool(() => check_all_or_nothing("c.srt p.json out"))
+}
+
+test "two runs at once never mix their reels" with scenarios {
+  with_tool(() => check_concurrent("c.srt p.json out", "c.srt p.json out --columns 10", busy: [
+    "in progress",
+  ]))
+}
