@@ -1,0 +1,129 @@
+// Runs whole generated films through the parser, the retiming and the old Python code.
+import ./captions
+import ./layout { Columns }
+import ./old_reader { OldReader }
+import ./old_writer { OldWriter }
+import ./prints
+import ./read_back
+import ./retiming
+import ./samples { Tokens, text_of }
+
+fn timestamp(ms: Int) -> Text {
+  fields = [ms / 3_600_000, ms / 60_000 % 60, ms / 1000 % 60].map(field => field.zero_pad(2))
+  "{fields.join(":")},{(ms % 1000).zero_pad(3)}"
+}
+
+fn block(number: Int, start: Int, end: Int, text: Str) -> Text {
+  "{number}\n{timestamp(start)} --> {timestamp(end)}\n{text}\n\n"
+}
+
+fn written(
+  subrip: Str,
+  reels: [Text],
+  projection_fps: Str = "24",
+  columns: Columns = 42,
+) -> List<List<u8>> {
+  print = prints.parse("""
+    \{"title": "T", "caption_fps": 24, "projection_fps": "{projection_fps}",
+     "reels": [{reels.join(",")}]}
+    """)
+  translation = captions.parse(subrip)
+  schedule = retiming.retime(translation, print, columns)
+  read_back.checked_files(schedule, translation, print, columns)
+    .map(file => copy file.contents.bytes)
+}
+
+fn complete_reel(frames: Int) -> Text { "\{\"frames\": {frames}}" }
+
+fn damaged_reel(frames: Int, from: Int, lost: Int) -> Text {
+  "\{\"frames\": {frames}, \"missing\": [\{\"from\": {from}, \"frames\": {lost}}]}"
+}
+
+table Short  | text: Str {
+  one_line   | "Yes. No."
+  two_lines  | "It's the\nboat."
+  styled     | "<i> Été\t là </i>\n<b></b>\n<u>fin\u{a0}!</u>"
+  escaped    | `a|b \ c*`
+  full_width | "This line has all of the forty-two columns"
+}
+
+// A reel may end with the caption, at the frame nearest to its end.
+data Unadjusted { pause: u8, extra: u16, text: Short, ends_reel: Bool }
+
+test "a film that needs no adjustment has the old writer's bytes" (drafts: List<Unadjusted>) {
+  var subrip = "", lengths = List<Int>(), time = 0
+  for number, draft in drafts {
+    start = time + draft.pause
+    time = start + 42 + draft.extra  // The old writer refuses a caption with no frames.
+    subrip.add(block(number, start, time, draft.text.text))
+    if draft.ends_reel { lengths.push((time * 24 + 500) / 1000 - lengths.sum()) }
+  }
+
+  lengths.push(time + 1)
+  expect written(subrip, lengths.map(complete_reel)) == OldWriter.write_film("T", lengths, subrip)
+}
+
+test "a cue keeps the old writer's bytes when those around it are adjusted" {
+  subrip = block(1, 0, 5000, "The boats are late. ".repeat(6))
+    + block(2, 5000, 7013, "Untouched")
+    + block(3, 9000, 9900, "Moved")
+  before = OldWriter.write_film("T", [240], subrip)[0].utf8_lossy()
+  after = written(subrip, [damaged_reel(240, 192, 10)])[0].utf8_lossy()
+  expect after.lines().filter(line => line.starts_with("CUE") and before.lines().has(line))
+    == before.lines().filter(line => line.contains("Untouched"))
+}
+
+table Speed | fps: Str {
+  crawl     | "1/1000000"
+  silent    | "16"
+  sound     | "24"
+  video     | "30000/1001"
+  blur      | "1000"
+}
+
+// These are all tiny, so that captions often meet a reel change, a gap or a shared frame.
+type Few = Int where 0 <= it <= 6
+data Damaged { before: Few, lost: Few, after: Few }
+data Brief { pause: Few, extra: u8, tokens: Tokens }
+
+test "on any print, cues stay apart and in their reels, and keep every word that has footage" (
+  drafts: List<Brief>,
+  damage: List<Damaged>,
+  speed: Speed,
+  is_narrow: Bool,
+) {
+  var reels = List<Text>(), is_present = List<Bool>()
+  for reel in damage {
+    reels.push(damaged_reel(reel.before + reel.lost + 1 + reel.after, reel.before, reel.lost + 1))
+    is_present.grow_by(reel.before, true)
+    is_present.grow_by(reel.lost + 1, false)
+    is_present.grow_by(reel.after, true)
+  }
+
+  last_reel = 1 + 7 * drafts.size
+  reels.push(complete_reel(last_reel))
+  is_present.grow_by(last_reel, true)
+
+  var subrip = "", kept = "", time = 0
+  for number, draft in drafts {
+    start = time + draft.pause
+    time = start + 1 + draft.extra
+    subrip.add(block(number, start, time, text_of(draft.tokens)))
+    if is_present[start * 24 / 1000..(time * 24).ceil_div(1000)].has(true) {
+      kept.add("{text_of(draft.tokens)} ")
+    }
+  }
+
+  var shown = ""
+  for contents in written(subrip, reels, speed.fps, if is_narrow { 10 } else { 42 }) {
+    file = OldReader.read_reel(contents)
+    var free_from = 0
+    for record in file.records {
+      expect free_from <= record.first <= record.last < file.frames
+      free_from = record.last + 1
+      shown.add("{record.lines.join(" ")} ")
+    }
+  }
+
+  expect shown.words().list() == kept.words().list()
+}

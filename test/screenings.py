@@ -1,0 +1,98 @@
+#!/usr/bin/env python3
+"""Runs the built command, $PROGRAM, on long films, and checks what it saves."""
+
+import json
+import math
+import os
+import subprocess
+import sys
+import unittest
+from fractions import Fraction
+from pathlib import Path
+
+LEGACY = Path(__file__).resolve().parent.parent / "legacy"
+sys.dont_write_bytecode = True
+sys.path.insert(0, str(LEGACY))
+
+from cue_reader import read_reel
+
+HOUR = 3_600_000
+SENTENCES = ["Nobody has seen the boats since the storm began.", "The radio has been silent all day, and so have we."]
+
+
+def timestamp(ms):
+    return "%02d:%02d:%02d,%03d" % (ms // HOUR, ms // 60_000 % 60, ms // 1000 % 60, ms % 1000)
+
+
+def run_command(name, captions, caption_fps, projection_fps, reels):
+    """Returns the folder that the command saved."""
+    blocks = (
+        f"{number}\n{timestamp(start)} --> {timestamp(end)}\n{text}\n\n"
+        for number, (start, end, text) in enumerate(captions, 1)
+    )
+    rates = {"caption_fps": str(caption_fps), "projection_fps": str(projection_fps)}
+    Path(f"{name}.srt").write_text("".join(blocks), encoding="utf-8")
+    Path(f"{name}.json").write_text(json.dumps({"title": name, **rates, "reels": reels}))
+    command = [os.environ["PROGRAM"], f"{name}.srt", f"{name}.json", name]
+    subprocess.run(command, check=True, stdout=subprocess.DEVNULL, timeout=120)
+    return Path(name)
+
+
+def cue_files(folder):
+    return {path.name: path.read_bytes() for path in folder.glob("*.cue")}
+
+
+class Screenings(unittest.TestCase):
+    def test_a_complete_print_at_sound_speed_matches_the_old_writer(self):
+        captions = [(at + at % 997, at + 3000, f"Été | {at}\nfin") for at in range(0, 2 * HOUR, 4000)]
+        new = run_command("feature", captions, 24, 24, [{"frames": 28_800}] * 6)
+        old_writer = [sys.executable, LEGACY / "cue_writer.py", "feature.srt", "old", "feature"]
+        subprocess.run(old_writer + ["28800"] * 6, check=True)
+        self.assertEqual(len(cue_files(new)), 6)
+        self.assertEqual(cue_files(new), cue_files(Path("old")))
+
+    def test_every_time_in_the_longest_film_is_the_exact_one_rounded_once(self):
+        caption_fps, projection_fps = Fraction(24_000, 1001), Fraction(37, 2)
+        length, gap_start, gap_length = 28_801, 9_001, 333
+        reel = {"frames": length, "missing": [{"from": gap_start, "frames": gap_length}]}
+        captions = [(at, at + 3001, " ".join(SENTENCES)) for at in range(0, 100 * HOUR - 3001, 3517)]
+        folder = run_command("marathon", captions, caption_fps, projection_fps, [reel] * 300)
+
+        def exact_frame(ms, index):
+            film = min(max(ms * caption_fps / 1000 - index * length, 0), length)
+            return (film - min(max(film - gap_start, 0), gap_length)) * 24 / projection_fps
+
+        def nearest(frame):
+            return math.floor(frame + Fraction(1, 2))
+
+        reels = sorted(map(read_reel, cue_files(folder).values()), key=lambda reel: reel.number)
+        cues = ((reel.number - 1, cue) for reel in reels for cue in reel.cues)
+        report = set((folder / "report.txt").read_text().splitlines())
+        for number, (start, end, text) in enumerate(captions, 1):
+            first, last = (ms * caption_fps / 1000 % length for ms in (start, end))
+            is_missing = gap_start <= first < last <= gap_start + gap_length
+            self.assertEqual(f"missing: caption {number}: {text}" in report, is_missing)
+            if is_missing:
+                continue
+
+            shown, cues_by_reel = "", {}
+            while len(shown) < len(text):
+                index, cue = next(cues)
+                cues_by_reel.setdefault(index, []).append(cue)
+                shown += " ".join(cue.lines) + " "
+            self.assertEqual(shown, text + " ")
+
+            for index, parts in cues_by_reel.items():
+                time = exact_frame(start, index)
+                duration = exact_frame(end, index) - time
+                sizes = [len(" ".join(cue.lines)) + 1 for cue in parts]
+                for cue, size in zip(parts, sizes):
+                    self.assertEqual(cue.first, nearest(time))
+                    time += duration * size / sum(sizes)
+                    # A cue that a gap leaves with no frames is still shown for one.
+                    self.assertEqual(cue.last + 1, max(nearest(time), cue.first + 1))
+
+        self.assertIsNone(next(cues, None))
+
+
+unittest.main()
