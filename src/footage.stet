@@ -8,12 +8,36 @@ pub fn Span.length(self) -> Int { @end - @start }
 
 pub fn Span.overlaps(self, other: Span) -> Bool { @start < other.end and other.start < @end }
 
+pub spec fn Span.has(self, tick: Int) -> Bool { @start <= tick < @end }
+
+pub spec fn covers(spans: [Span], tick: Int) -> Bool {
+  any span in spans { span.has(tick) }
+}
+
 pub data Reel { surviving: List<Span> }
+
+pub spec fn Reel.has(self, tick: Int) -> Bool { covers(@surviving, tick) }
 
 // The gaps may be in any order, and may overlap.
 pub fn Reel.new(whole: Span, gaps: [Span]) -> Reel {
+  // The reel lacks the footage that's reported missing, and no other.
+  claim every tick: Int {
+    result.has(tick) == (whole.has(tick) and not covers(gaps, tick))
+  }
+
   var surviving = List<Span>(), start = whole.start
-  for gap in gaps.sorted_by(gap => gap.start) {
+  in_order = gaps.sorted_by(gap => gap.start)
+  for at, gap in in_order {
+    invariant start >= whole.start and every done in in_order[..at] { done.end <= start }
+    invariant every stretch in surviving {
+      every next in in_order[at..] { stretch.end <= next.start }
+    }
+
+    invariant every tick: Int {
+      (covers(surviving, tick) or start <= tick < whole.end)
+        == (whole.has(tick) and not covers(in_order[..at], tick))
+    }
+
     end = min(gap.start, whole.end)
     if start < end { surviving.push(Span { start, end }) }
     start = max(start, gap.end)

@@ -101,9 +101,15 @@ fn Measured.screenfuls(self, columns: Columns) -> List<Screenful> {
   series
 }
 
+pub spec fn joined(pieces: [List<Word>]) -> List<Word> { pieces.flat_map(piece => piece) }
+
 fn cut_at(words: [Word], ends: [Int]) -> List<List<Word>> {
+  claim joined(result) == words
+
   var pieces = List<List<Word>>(), start = 0
   for end in ends {
+    invariant 0 <= start <= words.size and joined(pieces) == words[..start]
+
     if start < end < words.size {
       pieces.push(words[start..end])
       start = end
@@ -130,6 +136,7 @@ fn Measured.translators_line_ends(self, words: [Word], columns: Columns) -> List
 // Returns the words for each cue that they need.
 pub fn split(words: [Word], columns: Columns) -> List<List<Word>> {
   require words.size > 0
+  claim joined(result) == words
 
   measured = Measured(words)
   if measured.translators_line_ends(words, columns) is not none { return [words] }
@@ -139,6 +146,7 @@ pub fn split(words: [Word], columns: Columns) -> List<List<Word>> {
 // Returns a cue's lines. There are more than two only if its words were too many for one cue.
 pub fn lines(words: [Word], columns: Columns) -> List<List<Word>> {
   require words.size > 0
+  claim joined(result) == words
 
   measured = Measured(words)
   if measured.translators_line_ends(words, columns) is some(ends) { return cut_at(words, ends) }
@@ -159,11 +167,14 @@ fn Measured.break_near(self, ideal: Int, earliest: Int) -> Int {
 // Shares the words out in proportion to the durations. A short duration may get none.
 pub fn divide(words: [Word], durations: [Int]) -> List<List<Word>> {
   require durations.size > 0
+  claim result.size == durations.size and joined(result) == words
 
   measured = Measured(words)
   total = durations.sum()
   var shares = List<List<Word>>(), start = 0, elapsed = 0
-  for duration in durations[..durations.size - 1] {
+  for at, duration in durations[..durations.size - 1] {
+    invariant shares.size == at and 0 <= start <= words.size and joined(shares) == words[..start]
+
     elapsed += duration
     end = measured.break_near(Int(i128(measured.offsets[words.size]) * elapsed / total), start)
     shares.push(words[start..end])

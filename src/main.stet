@@ -14,6 +14,10 @@ import ./read_back { File }
 import ./report
 import ./retiming
 
+// Nothing is saved until it has passed the check through the old reader.
+claim before save(_, _) { read_back.checked_files returned _ }
+claim never uses files except [files.read, save]
+
 // Retimes a film's captions for its print, and writes a cue file for each reel.
 data Options {
   captions: cli.File,                              // the translation, as a SubRip (.srt) file

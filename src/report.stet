@@ -18,8 +18,15 @@ pub type Finding =
   | too_brief(Cue, needed: Int)
   | too_large(Cue)
 
+fn characters_in(words: [Word]) -> Int { unicode.grapheme_count(line_text(words)) }
+
+spec fn is_too_brief(cue: Cue, speed: Int) -> Bool {
+  frames = cue.end - cue.start
+  frames < 20 or characters_in(cue.words) * 24 > frames * speed
+}
+
 fn frames_to_read(words: [Word], speed: CharactersPerSecond) -> Int {
-  max((unicode.grapheme_count(line_text(words)) * machine_fps).ceil_div(speed), min_frames)
+  max((characters_in(words) * machine_fps).ceil_div(speed), min_frames)
 }
 
 fn fits_screen(words: [Word], columns: Columns) -> Bool {
@@ -35,6 +42,11 @@ fn loses_footage(caption: Caption, print: Print) -> Bool {
 }
 
 pub fn on_footage(captions: [Caption], print: Print) -> List<Finding> {
+  // No caption is left out without being reported.
+  claim every caption in captions {
+    if retiming.is_missing(caption, print) { result.has(:missing(caption)) }
+  }
+
   var findings = List<Finding>()
   for caption in captions {
     if retiming.is_missing(caption, print) {
@@ -48,6 +60,17 @@ pub fn on_footage(captions: [Caption], print: Print) -> List<Finding> {
 }
 
 pub fn on_reading(cues: [Cue], columns: Columns, speed: CharactersPerSecond) -> List<Finding> {
+  // Every cue that's too brief to read is reported, and no other cue is called too brief.
+  claim every cue in cues {
+    if is_too_brief(cue, speed) {
+      any finding in result { finding is :too_brief(found, _) and found == cue }
+    }
+  }
+
+  claim every finding in result {
+    if finding is :too_brief(cue, _) { is_too_brief(cue, speed) }
+  }
+
   var findings = List<Finding>()
   for cue in cues {
     needed = frames_to_read(cue.words, speed)

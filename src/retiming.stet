@@ -17,11 +17,24 @@ pub fn footage_of(caption: Caption, print: Print) -> Span {
 }
 
 pub fn is_missing(caption: Caption, print: Print) -> Bool {
+  // A caption isn't missing if the print has even an instant of it.
+  claim every tick: Int {
+    if footage_of(caption, print).has(tick) and any reel in print.reels { reel.has(tick) } {
+      not result
+    }
+  }
+
   span = footage_of(caption, print)
   not print.reels.any(reel => reel.shows(span))
 }
 
+spec fn words_to_show(caption: Caption, print: Print) -> List<Word> {
+  if is_missing(caption, print) { [] } else { caption.words }
+}
+
 fn showings_of(span: Span, print: Print) -> List<Showing> {
+  claim result.is_empty() == not print.reels.any(reel => reel.shows(span))
+
   var showings = List<Showing>()
   for index, reel in print.reels {
     if not reel.shows(span) { continue }
@@ -56,11 +69,16 @@ fn add_showing(
   timebase: Timebase,
   columns: Columns,
 ) {
+  claim schedule.words() == (old schedule).words() + words
+
   if words.is_empty() { return }
 
   total = characters_in(words)
   var done = 0
-  for piece in layout.split(words, columns) {
+  pieces = layout.split(words, columns)
+  for at, piece in pieces {
+    invariant schedule.words() == (old schedule).words() + layout.joined(pieces[..at])
+
     start = showing.frame_after(done, total, timebase)
     done += characters_in(piece)
     end = showing.frame_after(done, total, timebase)
@@ -69,11 +87,15 @@ fn add_showing(
 }
 
 fn add_caption(edit schedule: Schedule, caption: Caption, print: Print, columns: Columns) {
+  claim schedule.words() == (old schedule).words() + words_to_show(caption, print)
+
   showings = showings_of(footage_of(caption, print), print)
   if showings.is_empty() { return }
 
   shares = layout.divide(caption.words, showings.map(showing => showing.end - showing.start))
   for at, words in shares {
+    invariant schedule.words() == (old schedule).words() + layout.joined(shares[..at])
+
     add_showing(edit schedule, showings[at], words, print.timebase, columns)
   }
 }
@@ -88,8 +110,17 @@ pub data AfterLastReel { caption: Int }
 
 // The captions have to be in order.
 pub fn retime(captions: [Caption], print: Print, columns: Columns) -> Schedule {
+  // Every word is scheduled once, in order, unless its caption's footage is missing.
+  claim if succeeds {
+    result.words() == captions.flat_map(caption => words_to_show(caption, print))
+  }
+
+  claim fails == any caption in captions { footage_of(caption, print).start >= print.end }
+
   var schedule = Schedule(print.reels.map(reel => frames_in(reel, print.timebase)))
-  for caption in captions {
+  for at, caption in captions {
+    invariant schedule.words() == captions[..at].flat_map(done => words_to_show(done, print))
+
     if footage_of(caption, print).start >= print.end {
       fail AfterLastReel { caption: caption.number }
     }

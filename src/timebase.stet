@@ -46,6 +46,11 @@ pub fn Timebase.ticks_of_frames(self, frames: FilmFrames) -> Int {
 pub fn Timebase.nearest_frame(self, ticks: i128, divisor: Int = 1) -> Int {
   require ticks >= 0, divisor > 0
 
+  // The result is within half a frame of the exact count, which is `exact / scale`.
+  spec exact = ticks * 24 * @projection.seconds
+  spec scale = divisor * 1000 * @captions.seconds * @projection.frames
+  claim -scale < 2 * (result * scale - exact) <= scale
+
   numerator = ticks * machine_fps * @projection.seconds
   denominator = i128(divisor) * @ticks_of_frames(1) * @projection.frames
   Int((2 * numerator + denominator) / (2 * denominator))
