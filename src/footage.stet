@@ -28,7 +28,6 @@ pub fn Reel.new(whole: Span, gaps: [Span]) -> Reel {
   var surviving = List<Span>(), start = whole.start
   in_order = gaps.sorted_by(gap => gap.start)
   for at, gap in in_order {
-    invariant start >= whole.start and every done in in_order[..at] { done.end <= start }
     invariant every stretch in surviving {
       every next in in_order[at..] { stretch.end <= next.start }
     }

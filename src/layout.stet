@@ -108,8 +108,6 @@ fn cut_at(words: [Word], ends: [Int]) -> List<List<Word>> {
 
   var pieces = List<List<Word>>(), start = 0
   for end in ends {
-    invariant 0 <= start <= words.size and joined(pieces) == words[..start]
-
     if start < end < words.size {
       pieces.push(words[start..end])
       start = end

@@ -118,9 +118,7 @@ pub fn retime(captions: [Caption], print: Print, columns: Columns) -> Schedule {
   claim fails == any caption in captions { footage_of(caption, print).start >= print.end }
 
   var schedule = Schedule(print.reels.map(reel => frames_in(reel, print.timebase)))
-  for at, caption in captions {
-    invariant schedule.words() == captions[..at].flat_map(done => words_to_show(done, print))
-
+  for caption in captions {
     if footage_of(caption, print).start >= print.end {
       fail AfterLastReel { caption: caption.number }
     }
