@@ -13,3 +13,16 @@
 5. A cue that needs no adjustment has the bytes that the old writer gave it.
 6. Nothing is saved unless the old reader reads it back with the right times and text.
 7. Every cue that's too brief to read is reported.
+
+## Other rules
+- Captions that overlap, are out of order or don't end after they start are refused, with the line. Which should give way is the translator's choice.
+- A caption that starts after the last reel ends is refused, since nobody reported its footage missing.
+- As in the old writer, `<b>`, `<i>` and `<u>` tags and spare spaces are dropped, and a caption with no words is skipped. Control characters other than tabs are refused.
+- A time that's exactly between two frames goes to the later one.
+- A cue that rounds to no frames is shown for one. If another cue needs that frame, the two become one cue, and so both count as adjusted.
+- The translator's lines are kept if there are at most two and they fit. Otherwise each speaker starts a line, and breaks go by preference after a sentence, a clause or one of the translator's lines.
+- A word is whatever lies between spaces, and is never broken. So a long line in a script with no spaces is reported as too large.
+- The cues of a split caption share its time in proportion to their characters.
+- At a reel change, the words are shared in proportion to the time on each side, at a nearby break. A short caption, or one with little time on one side, may go whole to one reel.
+- Missing stretches may overlap or be in any order. A reel that's wholly missing still has a file, with no frames, and any other has at least one frame.
+- So that times are exact, captions end before 100 hours, a film has at most a billion frames, and a rate is a fraction of two numbers up to a million. 23.976 means 23976/1000.
