@@ -39,7 +39,9 @@ pub fn Schedule.add(edit self, cue: Cue) {
   start = min(cue.start, @reel_frames[cue.reel] - 1)
   end = max(cue.end, start + 1)
   if @cues.last() is some(last) and last.reel == cue.reel and start < last.end {
-    @cues[@cues.size - 1] = Cue { ..last, end: max(last.end, end), words: last.words + cue.words }
+    edit joined = @cues[@cues.size - 1]
+    joined.end = max(joined.end, end)
+    joined.words.extend(cue.words)
   } else {
     @cues.push(Cue { ..cue, start, end })
   }
