@@ -45,10 +45,21 @@ fn parse_times(line: Str) -> (Milliseconds, Milliseconds)? {
   (try parse_time(start), try parse_time(try end))
 }
 
-// The subtitle machine has one typeface, so the old writer dropped these too.
+const style_tags: List<Text> = ["b", "/b", "i", "/i", "u", "/u"]
+
+// The subtitle machine has one typeface, so the old writer dropped these too. Like it, this makes a
+// single pass, so "<<b>i>" leaves "<i>".
 fn without_styles(line: Str) -> Text {
-  var plain: Text = line
-  for tag in ["<b>", "</b>", "<i>", "</i>", "<u>", "</u>"] { plain = plain.replace(tag, "") }
+  parts = line.split('<').list()
+  var plain: Text = parts[0]
+  for part in parts[1..] {
+    if part.cut('>') is (tag, some(rest)) and style_tags.has(tag) {
+      plain.add(rest)
+    } else {
+      plain.add("<{part}")
+    }
+  }
+
   plain
 }
 

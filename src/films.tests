@@ -1,4 +1,5 @@
 // Runs whole generated films through the parser, the retiming and the old Python code.
+import glue
 import ./captions
 import ./layout { Columns }
 import ./old_reader { OldReader }
@@ -39,6 +40,10 @@ fn damaged_reel(frames: Int, from: Int, lost: Int) -> Text {
   "\{\"frames\": {frames}, \"missing\": [\{\"from\": {from}, \"frames\": {lost}}]}"
 }
 
+fn expect_old_bytes(subrip: Str, lengths: [Int]) {
+  expect written(subrip, lengths.map(complete_reel)) == OldWriter.write_film("T", lengths, subrip)
+}
+
 table Short  | text: Str {
   one_line   | "Yes. No."
   two_lines  | "It's the\nboat."
@@ -60,7 +65,54 @@ test "a film that needs no adjustment has the old writer's bytes" (drafts: List<
   }
 
   lengths.push(time + 1)
-  expect written(subrip, lengths.map(complete_reel)) == OldWriter.write_film("T", lengths, subrip)
+  expect_old_bytes(subrip, lengths)
+}
+
+// A line is built from the inside out, so that dropping one tag often leaves another behind.
+table Wrapping   | before: Str | after: Str {
+  italics        | "<i>"       | "</i>"
+  bold           | "<b>"       | ""
+  end_of_bold    | ""          | "</b>"
+  underline      | "<u>"       | "</u>"
+  broken_tag     | "<"         | "i>"
+  broken_end_tag | "</u"       | ">"
+  capital_tag    | "<I>"       | ""
+  other_tag      | "<br>"      | "<>"
+  spaces         | " \t"       | " "
+  wide_spaces    | "\u{a0}"    | "\u{3000}"
+  separators     | "\u{2028}"  | "\u{85}"
+  invisible      | "\u{feff}"  | "\u{200f}"
+  escapes        | `\`         | "|*"
+  speaker        | "- "        | "?"
+  letters        | "e\u{301}"  | "港"
+}
+
+// No wrapping adds more than six columns, so this always fits the screen.
+type ShortLine = List<Wrapping> where it.size <= 7
+
+fn line_of(wrappings: ShortLine) -> Text {
+  var line = ""
+  for wrapping in wrappings { line = "{wrapping.before}{line}{wrapping.after}" }
+  line
+}
+
+test "any text that fits the screen has the old writer's bytes" (
+  first: ShortLine,
+  second: ShortLine,
+) {
+  subrip = block(1, 0, 1000, "{line_of(first)}\n{line_of(second)}")
+  if line_of(first).trim().is_empty() and not line_of(second).trim().is_empty() {
+    // A blank line ends the caption, so the second line has no times.
+    expect OldWriter.write_film("T", [24], subrip) fails glue.LibraryError { .. }
+    expect captions.parse(subrip) fails captions.InvalidLine { line: 4, problem: :no_number }
+  } else {
+    expect_old_bytes(subrip, [24])
+  }
+}
+
+test "a tag that's left behind by dropping another is text" {
+  expect_old_bytes(block(1, 0, 1000, "<<b>i>x a"), [24])
+  expect_old_bytes(block(1, 0, 1000, line_of([each(Wrapping.all), each(Wrapping.all)])), [24])
 }
 
 test "a cue keeps the old writer's bytes when those around it are adjusted" {
