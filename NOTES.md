@@ -16,6 +16,7 @@
 
 ## Other rules
 - Captions that overlap, are out of order or don't end after they start are refused, with the line. Which should give way is the translator's choice.
+- The exception is an overlap whose two times round to the same frame at 24 a second, which the old writer accepted. There the earlier caption ends when the later one starts.
 - A caption that starts after the last reel ends is refused, since nobody reported its footage missing.
 - As in the old writer, `<b>`, `<i>` and `<u>` tags and spare spaces are dropped, and a caption with no words is skipped. Control characters other than tabs are refused.
 - A time that's exactly between two frames goes to the later one.

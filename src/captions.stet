@@ -90,6 +90,14 @@ fn parse_block(lines: [Str], from: Size, to: Size) -> Caption? {
   Caption { number, start, end, words }
 }
 
+// The old writer rounded times to its frames before it compared them, so it didn't see an overlap
+// that lay within one. That still has to go, or a slower projector would widen it to whole frames.
+fn can_end_early(caption: Caption, end: Milliseconds) -> Bool {
+  caption.start < end and old_writers_frame(end) == old_writers_frame(caption.end)
+}
+
+fn old_writers_frame(time: Milliseconds) -> Int { (time * 24 + 500) / 1000 }
+
 pub fn parse(subrip: Str) -> List<Caption> {
   lines = subrip.lines()
   var captions = List<Caption>(), from = 0
@@ -97,7 +105,8 @@ pub fn parse(subrip: Str) -> List<Caption> {
     to = from + (lines[from..].find_where(line => line.trim().is_empty()) else (lines.size - from))
     if from < to and parse_block(lines, from, to) is some(caption) {
       if captions.last() is some(previous) and caption.start < previous.end {
-        fail invalid(from + 1, :overlap)
+        if not can_end_early(previous, caption.start) { fail invalid(from + 1, :overlap) }
+        captions[captions.size - 1].end = caption.start
       }
 
       captions.push(caption)

@@ -30,7 +30,7 @@ test "each mistake is reported with its line" {
     problem: :no_duration,
   }
 
-  expect parse("{first}\n2\n00:00:01,999 --> 00:00:03,000\nx") fails InvalidLine {
+  expect parse("{first}\n2\n00:00:01,979 --> 00:00:03,000\nx") fails InvalidLine {
     line: 6,
     problem: :overlap,
   }
@@ -46,6 +46,19 @@ test "each mistake is reported with its line" {
   }
 
   expect parse("{first}\n2\n00:00:02,000 --> 00:00:03,000\nx").size == 2
+}
+
+test "a caption that overlaps the next within one of the old writer's frames ends early" {
+  first = "1\n00:00:01,000 --> 00:00:02,020\nHello\n"
+  expect parse("{first}\n2\n00:00:01,980 --> 00:00:03,000\nx")
+      .map(caption => (caption.start, caption.end))
+    == [(1000, 1980), (1980, 3000)]
+}
+
+test "a caption isn't ended early if that leaves it no time" {
+  expect parse(
+    "1\n00:00:02,000 --> 00:00:02,001\nHello\n\n2\n00:00:02,000 --> 00:00:03,000\nx"
+  ) fails InvalidLine { line: 6, problem: :overlap }
 }
 
 test "damaged captions are read or refused, with no panic or hang" (position: u16, new_byte: u8?) {

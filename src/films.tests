@@ -68,6 +68,29 @@ test "a film that needs no adjustment has the old writer's bytes" (drafts: List<
   expect_old_bytes(subrip, lengths)
 }
 
+test "captions are refused for overlapping just when the old writer refused them" {
+  for end in 2000..2042 {
+    for start in end - 45..=end {
+      subrip = block(1, 0, end, "Yes.") + block(2, start, 3000, "No.")
+      old_files = OldWriter.write_film("T", [72], subrip) catch glue.LibraryError(_) {
+        expect captions.parse(subrip) fails captions.InvalidLine { line: 6, problem: :overlap }
+        continue
+      }
+
+      expect written(subrip, [complete_reel(72)]) == old_files
+    }
+  }
+}
+
+test "captions that overlap within a frame stay separate cues, at a reel change or a slow speed" {
+  subrip = block(1, 0, 2001, "Yes.") + block(2, 2000, 3000, "No.")
+  expect_old_bytes(subrip, [72])
+  expect_old_bytes(subrip, [48, 24])
+
+  slow = OldReader.read_reel(written(subrip, [complete_reel(72)], projection_fps: "1/10")[0])
+  expect slow.records.map(record => (record.first, record.last)) == [(0, 11_519), (11_520, 17_279)]
+}
+
 // A line is built from the inside out, so that dropping one tag often leaves another behind.
 table Wrapping   | before: Str | after: Str {
   italics        | "<i>"       | "</i>"
