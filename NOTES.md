@@ -4,6 +4,7 @@
 - SPEC.md gives no layout for the private file, so the old writer in legacy/ defines one. Does the festival's machine read that layout?
 - A count of film frames wouldn't depend on the projection speed. So the subtitle machine is taken to count 24 frames a second by its own clock, restarted at each reel change. Is that right?
 - A caption doesn't say when each of its words is spoken. So one that loses only part of its footage keeps all of its words. Should it lose some?
+- The old writer took any line as a caption's number, and where a blank line was missing, it projected the next caption's number and times as text. The command refuses both, with the line. Does the festival have such files, which should still go through?
 
 ## Rules that must always hold
 1. Two cues are never on the screen at once.
@@ -18,7 +19,7 @@
 - Captions that overlap, are out of order or don't end after they start are refused, with the line. Which should give way is the translator's choice.
 - The exception is an overlap whose two times round to the same frame at 24 a second, which the old writer accepted. There the earlier caption ends when the later one starts.
 - A caption that starts after the last reel ends is refused, since nobody reported its footage missing.
-- As in the old writer, `<b>`, `<i>` and `<u>` tags and spare spaces are dropped, and a caption with no words is skipped. Control characters other than tabs are refused.
+- As in the old writer, `<b>`, `<i>` and `<u>` tags are dropped in one pass, spare spaces are dropped, and a caption with no words is skipped. A line may end with LF, CR LF or CR. Control characters other than tabs are refused.
 - A time that's exactly between two frames goes to the later one.
 - A cue that rounds to no frames is shown for one. If another cue needs that frame, the two become one cue, and so both count as adjusted.
 - The translator's lines are kept if there are at most two and they fit. Otherwise each speaker starts a line, and breaks go by preference after a sentence, a clause or one of the translator's lines.

@@ -1,4 +1,5 @@
 // Reads the translator's captions from a SubRip (.srt) file.
+import unicode
 import ./cue_file
 
 // SubRip has two digits for the hour.
@@ -32,7 +33,7 @@ fn parse_field(text: Str, digits: Int, limit: Int) -> Int? {
 }
 
 fn parse_time(text: Str) -> Milliseconds? {
-  [hour, minute, second, fraction] = text.trim().split_in(ascii_set(":,.")) else return none
+  [hour, minute, second, fraction] = unicode.trim(text).split_in(ascii_set(":,.")) else return none
   hours = try parse_field(hour, digits: hour.size, limit: 100)
   minutes = try parse_field(minute, digits: 2, limit: 60)
   seconds = try parse_field(second, digits: 2, limit: 60)
@@ -99,7 +100,9 @@ fn can_end_early(caption: Caption, end: Milliseconds) -> Bool {
 fn old_writers_frame(time: Milliseconds) -> Int { (time * 24 + 500) / 1000 }
 
 pub fn parse(subrip: Str) -> List<Caption> {
-  lines = subrip.lines()
+  // The old writer also took a lone CR as the end of a line.
+  text = subrip.replace("\r\n", "\n").replace("\r", "\n")
+  lines = text.lines()
   var captions = List<Caption>(), from = 0
   while from < lines.size {
     to = from + (lines[from..].find_where(line => line.trim().is_empty()) else (lines.size - from))

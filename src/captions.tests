@@ -13,6 +13,7 @@ test "a caption keeps its number, times, words and line ends" {
   expect parse(sample) == [Caption { number: 7, start: 1000, end: 3_723_004, words }]
 }
 
+expect parse(sample.replace("\r\n", each("\n", "\r"))) == parse(sample)
 expect parse("").is_empty()
 expect parse("1\n00:00:01,000 --> 00:00:02,000\n<i></i>\n").is_empty()
 expect parse_time("99:59:59,999") == 359_999_999 and parse_time("1:00:00,000") == 3_600_000

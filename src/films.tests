@@ -48,24 +48,51 @@ table Short  | text: Str {
   one_line   | "Yes. No."
   two_lines  | "It's the\nboat."
   styled     | "<i> Été\t là </i>\n<b></b>\n<u>fin\u{a0}!</u>"
+  no_words   | "<i></i>"
   escaped    | `a|b \ c*`
   full_width | "This line has all of the forty-two columns"
 }
 
-// A reel may end with the caption, at the frame nearest to its end.
-data Unadjusted { pause: u8, extra: u16, text: Short, ends_reel: Bool }
+// These are ways to write a caption that the old writer read. Each replaces part of a tidy one.
+table Untidiness | tidy: Str | untidy: Str {
+  unchanged      | "\n"      | "\n"
+  windows        | "\n"      | "\r\n"
+  trailing_space | "\n"      | " \t\n"
+  indented       | "\n"      | "\n  "
+  blank_lines    | "\n\n"    | "\n\n \n\t\r\n"
+  decimal_point  | ","       | "."
+  short_hour     | "\n00:"   | "\n0:"
+  long_hour      | "> 00:"   | "> 000:"
+  wide_arrow     | " --> "   | "\t-->   "
+  no_break_arrow | " --> "   | "\u{a0}-->\u{202f}"
+}
 
-test "a film that needs no adjustment has the old writer's bytes" (drafts: List<Unadjusted>) {
-  var subrip = "", lengths = List<Int>(), time = 0
-  for number, draft in drafts {
+// A reel may end with the caption, at the frame nearest to its end.
+data Unadjusted {
+  number: i16,
+  pause: u8,
+  extra: u16,
+  text: Short,
+  untidiness: Untidiness,
+  ends_reel: Bool,
+}
+
+test "a film that needs no adjustment has the old writer's bytes" (
+  drafts: List<Unadjusted>,
+  has_byte_order_mark: Bool,
+  has_last_line_end: Bool,
+) {
+  var subrip = if has_byte_order_mark { "\u{feff}" } else { "" }, lengths = List<Int>(), time = 0
+  for draft in drafts {
     start = time + draft.pause
     time = start + 42 + draft.extra  // The old writer refuses a caption with no frames.
-    subrip.add(block(number, start, time, draft.text.text))
+    tidy = block(draft.number, start, time, draft.text.text)
+    subrip.add(tidy.replace(draft.untidiness.tidy, draft.untidiness.untidy))
     if draft.ends_reel { lengths.push((time * 24 + 500) / 1000 - lengths.sum()) }
   }
 
   lengths.push(time + 1)
-  expect_old_bytes(subrip, lengths)
+  expect_old_bytes(if has_last_line_end { subrip } else { subrip.trim_end() }, lengths)
 }
 
 test "captions are refused for overlapping just when the old writer refused them" {
@@ -89,6 +116,16 @@ test "captions that overlap within a frame stay separate cues, at a reel change 
 
   slow = OldReader.read_reel(written(subrip, [complete_reel(72)], projection_fps: "1/10")[0])
   expect slow.records.map(record => (record.first, record.last)) == [(0, 11_519), (11_520, 17_279)]
+}
+
+test "two mistakes that the old writer let through are refused" {
+  unnumbered = "a" + block(1, 0, 1000, "Yes.")
+  expect OldWriter.write_film("T", [48], unnumbered) succeeds
+  expect captions.parse(unnumbered) fails captions.InvalidLine { line: 1, problem: :no_number }
+
+  run_on = block(1, 0, 1000, "Yes.\n" + block(2, 1000, 2000, "No."))
+  expect OldWriter.write_film("T", [48], run_on) succeeds
+  expect captions.parse(run_on) fails captions.InvalidLine { line: 5, problem: :no_blank_line }
 }
 
 // A line is built from the inside out, so that dropping one tag often leaves another behind.

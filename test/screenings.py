@@ -24,14 +24,14 @@ def timestamp(ms):
     return "%02d:%02d:%02d,%03d" % (ms // HOUR, ms // 60_000 % 60, ms // 1000 % 60, ms % 1000)
 
 
-def run_command(name, captions, caption_fps, projection_fps, reels):
+def run_command(name, captions, caption_fps, projection_fps, reels, newline="\n"):
     """Returns the folder that the command saved."""
     blocks = (
         f"{number}\n{timestamp(start)} --> {timestamp(end)}\n{text}\n\n"
         for number, (start, end, text) in enumerate(captions, 1)
     )
     rates = {"caption_fps": str(caption_fps), "projection_fps": str(projection_fps)}
-    Path(f"{name}.srt").write_text("".join(blocks), encoding="utf-8")
+    Path(f"{name}.srt").write_text("".join(blocks), encoding="utf-8", newline=newline)
     Path(f"{name}.json").write_text(json.dumps({"title": name, **rates, "reels": reels}))
     command = [os.environ["PROGRAM"], f"{name}.srt", f"{name}.json", name]
     subprocess.run(command, check=True, stdout=subprocess.DEVNULL, timeout=120)
@@ -45,11 +45,12 @@ def cue_files(folder):
 class Screenings(unittest.TestCase):
     def test_a_complete_print_at_sound_speed_matches_the_old_writer(self):
         captions = [(at + at % 997, at + 3000, f"Été | {at}\nfin") for at in range(0, 2 * HOUR, 4000)]
-        new = run_command("feature", captions, 24, 24, [{"frames": 28_800}] * 6)
-        old_writer = [sys.executable, LEGACY / "cue_writer.py", "feature.srt", "old", "feature"]
-        subprocess.run(old_writer + ["28800"] * 6, check=True)
-        self.assertEqual(len(cue_files(new)), 6)
-        self.assertEqual(cue_files(new), cue_files(Path("old")))
+        for name, newline in {"unix": "\n", "windows": "\r\n", "mac": "\r"}.items():
+            new = run_command(name, captions, 24, 24, [{"frames": 28_800}] * 6, newline)
+            old_writer = [sys.executable, LEGACY / "cue_writer.py", f"{name}.srt", f"old-{name}", name]
+            subprocess.run(old_writer + ["28800"] * 6, check=True)
+            self.assertEqual(len(cue_files(new)), 6)
+            self.assertEqual(cue_files(new), cue_files(Path(f"old-{name}")))
 
     def test_every_time_in_the_longest_film_is_the_exact_one_rounded_once(self):
         caption_fps, projection_fps = Fraction(24_000, 1001), Fraction(37, 2)
