@@ -7,16 +7,7 @@ import ./old_writer { OldWriter }
 import ./prints
 import ./read_back
 import ./retiming
-import ./samples { Tokens, text_of }
-
-fn timestamp(ms: Int) -> Text {
-  fields = [ms / 3_600_000, ms / 60_000 % 60, ms / 1000 % 60].map(field => field.zero_pad(2))
-  "{fields.join(":")},{(ms % 1000).zero_pad(3)}"
-}
-
-fn block(number: Int, start: Int, end: Int, text: Str) -> Text {
-  "{number}\n{timestamp(start)} --> {timestamp(end)}\n{text}\n\n"
-}
+import ./samples { Tokens, block, text_of }
 
 fn written(
   subrip: Str,

@@ -1,6 +1,15 @@
 // Helpers that build inputs for the other tests.
 import ./captions { Word }
 
+fn timestamp(ms: Int) -> Text {
+  fields = [ms / 3_600_000, ms / 60_000 % 60, ms / 1000 % 60].map(field => field.zero_pad(2))
+  "{fields.join(":")},{(ms % 1000).zero_pad(3)}"
+}
+
+pub fn block(number: Int, start: Int, end: Int, text: Str) -> Text {
+  "{number}\n{timestamp(start)} --> {timestamp(end)}\n{text}\n\n"
+}
+
 pub fn words_of(text: Str) -> List<Word> {
   captions.parse("1\n00:00:00,000 --> 00:00:01,000\n{text}")[0].words
 }

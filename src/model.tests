@@ -1,0 +1,182 @@
+// Compares generated screenings, from the input text to what the old reader finds, with a model
+// that walks the film a frame at a time. The model shares no code with the program. It takes only
+// the choice of breaks from the output, and works out each word's time for itself.
+import ./captions
+import ./cue_file { CueFile }
+import ./old_reader { OldReader }
+import ./prints
+import ./read_back
+import ./report
+import ./retiming
+import ./samples { Tokens, block, text_of }
+
+table Fps | frames: Int | seconds: Int {
+  sound   | 24          | 1
+  pal     | 25          | 1
+  ntsc    | 24_000      | 1001
+  decimal | 23_976      | 1000
+  silent  | 37          | 2
+  high    | 120         | 1
+  crawl   | 7           | 3
+  awkward | 999_983     | 41_651
+}
+
+type Few = Int where 0 <= it <= 60
+data LossDraft { from: Few, extra: Few }
+data ReelDraft { extra: Few, losses: List<LossDraft> } where losses.size <= 4
+data CaptionDraft { pause: u8, extra: u8, is_slow: Bool, tokens: Tokens }
+
+// Film is measured in parts, which are so small that a millisecond is a whole number of them.
+data Film { captions: Fps, projection: Fps, reels: List<ModelReel> }
+data ModelReel { first_frame: Int, is_present: List<Bool>, json: Text }
+data ModelCaption { start: Int, end: Int, text: Text }
+
+// These are the machine's frames, and they're equal if the word's time rounds to nothing.
+data TimedWord { caption: Int, start: Int, end: Int }
+
+fn Film.frame_count(self) -> Int { @reels.sum(reel => reel.is_present.size) }
+
+fn Film.parts_per_frame(self) -> Int { 1000 * @captions.seconds }
+
+fn Film.add_reel(edit self, frames: Int, losses: [LossDraft]) {
+  var is_present = List.filled(frames, true), missing = List<Text>()
+  for loss in losses {
+    from = loss.from % frames
+    lost = 1 + loss.extra % (frames - from)
+    for frame in from..from + lost { is_present[frame] = false }
+    missing.push("\{\"from\": {from}, \"frames\": {lost}}")
+  }
+
+  json = "\{\"frames\": {frames}, \"missing\": [{missing.join(",")}]}"
+  @reels.push(ModelReel { first_frame: @frame_count(), is_present, json })
+}
+
+fn Film.inspection(self) -> Text {
+  """
+    \{"title": "T", "reels": [{@reels.map(reel => reel.json).join(",")}],
+     "caption_fps": "{@captions.frames}/{@captions.seconds}",
+     "projection_fps": "{@projection.frames}/{@projection.seconds}"}
+    """
+}
+
+fn Film.parts_before(self, reel: ModelReel, ms: Int) -> Int {
+  var parts = 0
+  for at, is_present in reel.is_present {
+    into_frame = ms * @captions.frames - (reel.first_frame + at) * @parts_per_frame()
+    if is_present { parts += into_frame.clamp(0, @parts_per_frame()) }
+  }
+
+  parts
+}
+
+fn Film.parts_of(self, reel: ModelReel, caption: ModelCaption) -> Int {
+  @parts_before(reel, caption.end) - @parts_before(reel, caption.start)
+}
+
+fn Film.machine_frame(self, parts: Int, divisor: Int = 1) -> Int {
+  numerator = i128(parts) * @projection.seconds * 24
+  denominator = i128(divisor) * @parts_per_frame() * @projection.frames
+  Int(numerator / denominator) + Int(2 * (numerator % denominator) >= denominator)
+}
+
+// Takes the words that were shown on a reel, each with the index of its caption.
+fn Film.time_words(
+  self,
+  reel: ModelReel,
+  translation: [ModelCaption],
+  words: [(Int, Text)],
+) -> List<TimedWord> {
+  var timed = List<TimedWord>()
+  for run in words.chunks_by(word => word.0) {
+    caption = translation[run[0].0]
+    duration = @parts_of(reel, caption)
+    expect duration > 0
+
+    total = run.sum(word => word.1.char_count() + 1)
+    var elapsed = @parts_before(reel, caption.start) * total
+    for (index, text) in run {
+      start = @machine_frame(elapsed, total)
+      elapsed += duration * (text.char_count() + 1)
+      timed.push(TimedWord { caption: index, start, end: @machine_frame(elapsed, total) })
+    }
+  }
+
+  timed
+}
+
+fn words_in(lines: [Text]) -> List<Text> { lines.join(" ").words().map(word => copy word) }
+
+fn expect_times(file: CueFile, timed: [TimedWord]) {
+  var done = 0
+  for record in file.records {
+    words = timed[done..done + words_in(record.lines).size]
+    done += words.size
+    expect record.first == min(words[0].start, file.frames - 1)
+    expect record.last == max(words[words.size - 1].end - 1, record.first)
+
+    // Two captions that each have frames never share a cue.
+    with_frames = words.filter(word => word.start < word.end)
+    expect with_frames.all(word => word.caption == with_frames[0].caption)
+  }
+}
+
+fn expect_screening(film: Film, translation: [ModelCaption], is_narrow: Bool) {
+  var subrip = "", words = List<(Int, Text)>(), findings = List<Text>()
+  for index, caption in translation {
+    subrip.add(block(index, caption.start, caption.end, caption.text))
+    texts = words_in([caption.text])
+    parts = film.reels.sum(reel => film.parts_of(reel, caption))
+    if parts > 0 { words.append(texts.map(text => (Int(index), text))) }
+    if parts < (caption.end - caption.start) * film.captions.frames {
+      fate = if parts == 0 { "missing" } else { "shortened" }
+      findings.push("{fate}: caption {index}: {texts.join(" ")}")
+    }
+  }
+
+  parsed = captions.parse(subrip)
+  print = prints.parse(film.inspection())
+  expect report.on_footage(parsed, print).map(finding => finding.line()) == findings
+
+  columns = if is_narrow { 10 } else { 42 }
+  files = read_back.checked_files(retiming.retime(parsed, print, columns), parsed, print, columns)
+  expect files.size == film.reels.size
+
+  var done = 0
+  for index, reel in film.reels {
+    file = OldReader.read_reel(files[index].contents)
+    present = reel.is_present.count(is_present => is_present)
+    expect file.frames == max(film.machine_frame(present * film.parts_per_frame()), min(present, 1))
+
+    shown = file.records.flat_map(record => words_in(record.lines))
+    on_reel = words[done..done + shown.size]
+    done += shown.size
+    expect shown == on_reel.map(word => word.1)
+    expect_times(file, film.time_words(reel, translation, on_reel))
+  }
+
+  expect done == words.size
+}
+
+test "at any rates and with any damage, each time is the exact one, rounded once" (
+  caption_drafts: List<CaptionDraft>,
+  reel_drafts: List<ReelDraft>,
+  caption_fps: Fps,
+  is_narrow: Bool,
+) {
+  var translation = List<ModelCaption>(), time = 0
+  for draft in caption_drafts {
+    start = time + draft.pause
+    time = start + 1 + Int(draft.extra) * if draft.is_slow { 13 } else { 1 }
+    translation.push(ModelCaption { start, end: time, text: text_of(draft.tokens) })
+  }
+
+  for projection in Fps.all {
+    var film = Film { captions: caption_fps, projection, reels: [] }
+    for draft in reel_drafts { film.add_reel(1 + draft.extra, draft.losses) }
+
+    // The last caption starts before the film ends, though it may run past it.
+    last_start = (translation.last()?.start else 0) * caption_fps.frames / film.parts_per_frame()
+    film.add_reel(1 + max(last_start - film.frame_count(), 0), [])
+    expect_screening(film, translation, is_narrow)
+  }
+}
