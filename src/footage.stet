@@ -1,5 +1,6 @@
 // What's left of a reel once its missing footage is taken out. Everything here is in ticks,
 // counted from the start of the complete film.
+part proofs/footage
 
 // `end` is the first tick after the span.
 pub data Span { start: Int, end: Int } where 0 <= start < end
@@ -14,9 +15,23 @@ pub spec fn covers(spans: [Span], tick: Int) -> Bool {
   any span in spans { span.has(tick) }
 }
 
-pub data Reel { surviving: List<Span> }
+pub type Reel { pub readonly surviving: List<Span> }
+  claim are_in_order(@surviving)
+
+spec fn are_in_order(spans: [Span]) -> Bool {
+  every later in 0..spans.size {
+    every earlier in 0..later { spans[earlier].end <= spans[later].start }
+  }
+}
 
 pub spec fn Reel.has(self, tick: Int) -> Bool { covers(@surviving, tick) }
+
+// Counts the reel's ticks before `end`, one by one.
+pub spec fn Reel.ticks_before(self, end: Int) -> Int {
+  claim result >= 0
+
+  if end <= 0 { 0 } else { @ticks_before(end - 1) + Int(@has(end - 1)) }
+}
 
 // The gaps may be in any order, and may overlap.
 pub fn Reel.new(whole: Span, gaps: [Span]) -> Reel {
@@ -46,11 +61,25 @@ pub fn Reel.new(whole: Span, gaps: [Span]) -> Reel {
   Reel { surviving }
 }
 
-pub fn Reel.shows(self, span: Span) -> Bool { @surviving.any(stretch => stretch.overlaps(span)) }
+pub fn Reel.shows(self, span: Span) -> Bool {
+  claim result == any tick in span.start..span.end { @has(tick) }
+
+  prove every stretch in @surviving {
+    if stretch.overlaps(span) { @has(max(stretch.start, span.start)) }
+  }
+
+  @surviving.any(stretch => stretch.overlaps(span))
+}
 
 // Returns how much of this reel has been projected when the film reaches `tick`.
 pub fn Reel.projected_by(self, tick: Int) -> Int {
+  claim result == @ticks_before(tick) by { stretches_count_ticks(self, tick) }
+
   @surviving.sum(stretch => tick.clamp(stretch.start, stretch.end) - stretch.start)
 }
 
-pub fn Reel.length(self) -> Int { @surviving.sum(stretch => stretch.length()) }
+pub fn Reel.length(self) -> Int {
+  claim result == @ticks_before(Int.max_value()) by { stretches_count_ticks(self, Int.max_value()) }
+
+  @surviving.sum(stretch => stretch.length())
+}
