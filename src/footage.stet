@@ -33,6 +33,19 @@ pub spec fn Reel.ticks_before(self, end: Int) -> Int {
   if end <= 0 { 0 } else { @ticks_before(end - 1) + Int(@has(end - 1)) }
 }
 
+// Says that all of a reel's footage comes before all of any later reel's.
+pub spec fn follow_one_another(reels: [Reel]) -> Bool {
+  every later in 0..reels.size {
+    every earlier in 0..later { reels[earlier].is_before(reels[later]) }
+  }
+}
+
+pub spec fn Reel.is_before(self, other: Reel) -> Bool {
+  every tick: Int, other_tick: Int {
+    if @has(tick) and other.has(other_tick) { tick < other_tick }
+  }
+}
+
 // The gaps may be in any order, and may overlap.
 pub fn Reel.new(whole: Span, gaps: [Span]) -> Reel {
   // The reel lacks the footage that's reported missing, and no other.

@@ -26,23 +26,78 @@ Inspection is Json
 pub data TooLong {}
 
 // `end` is where the complete film ends, in ticks.
-pub data Print { title: Text, timebase: Timebase, reels: List<Reel>, end: Int }
+pub type Print {
+  pub readonly title: Text,
+  pub readonly timebase: Timebase,
+  pub readonly reels: List<Reel>,
+  pub readonly end: Int,
+}
+  claim footage.follow_one_another(@reels)
+
+spec fn frames_in(reels: [InspectedReel]) -> Int { reels.sum(reel => reel.frames) }
+
+// `frame` counts from the start of the complete reel.
+spec fn InspectedReel.has(self, frame: Int) -> Bool {
+  0 <= frame < @frames and not any loss in @missing { loss.from <= frame < loss.from + loss.frames }
+}
+
+spec fn InspectedReel.describes(self, reel: Reel, start: Int, timebase: Timebase) -> Bool {
+  every tick: Int {
+    reel.has(tick) == @has(tick.floor_div(timebase.ticks_per_frame()) - start)
+  }
+}
 
 fn span_of(timebase: Timebase, start: FilmFrames, frames: Length) -> Span {
+  claim every tick: Int {
+    result.has(tick) == (start <= tick.floor_div(timebase.ticks_per_frame()) < start + frames)
+  }
+
   Span { start: timebase.ticks_of_frames(start), end: timebase.ticks_of_frames(start + frames) }
 }
 
-pub fn parse(source: [u8]) -> Print {
-  inspection = json.decode_strict<Inspection>(source)
+fn reel_of(inspected: InspectedReel, start: FilmFrames, timebase: Timebase) -> Reel {
+  claim inspected.describes(result, start, timebase)
+
+  gaps = inspected.missing.map(loss => span_of(timebase, start + loss.from, loss.frames))
+  Reel(span_of(timebase, start, inspected.frames), gaps)
+}
+
+fn print_of(inspection: Inspection) -> Print {
+  // The print has the report's rates, and each reel has just the frames that the report gives it.
+  claim if succeeds {
+    result.timebase.captions == inspection.caption_fps
+      and result.timebase.projection == inspection.projection_fps
+      and result.end == frames_in(inspection.reels) * result.timebase.ticks_per_frame()
+      and result.reels.size == inspection.reels.size
+      and every at, inspected in inspection.reels {
+        inspected.describes(result.reels[at], frames_in(inspection.reels[..at]), result.timebase)
+      }
+  }
+
+  claim fails == (frames_in(inspection.reels) > 1_000_000_000)
+
   timebase = Timebase { captions: inspection.caption_fps, projection: inspection.projection_fps }
 
   var reels = List<Reel>(), start: FilmFrames = 0
-  for reel in inspection.reels {
+  for done, reel in inspection.reels {
+    invariant reels.size == done and start == frames_in(inspection.reels[..done])
+    invariant every at in 0..done {
+      inspection.reels[at].describes(reels[at], frames_in(inspection.reels[..at]), timebase)
+    }
+
+    invariant footage.follow_one_another(reels)
+    invariant every earlier in reels {
+      every tick: Int {
+        if earlier.has(tick) { tick < start * timebase.ticks_per_frame() }
+      }
+    }
+
     end = FilmFrames.of(start + reel.frames) else fail TooLong {}
-    gaps = reel.missing.map(loss => span_of(timebase, start + loss.from, loss.frames))
-    reels.push(Reel(span_of(timebase, start, reel.frames), gaps))
+    reels.push(reel_of(reel, start, timebase))
     start = end
   }
 
   Print { title: inspection.title, timebase, reels, end: timebase.ticks_of_frames(start) }
 }
+
+pub fn parse(source: [u8]) -> Print { print_of(json.decode_strict<Inspection>(source)) }

@@ -36,20 +36,32 @@ fn parse_fraction(frames: Str, seconds: Str) -> Rate? {
 // `captions` is the rate of the copy that the translator timed them to.
 pub data Timebase { captions: Rate, projection: Rate }
 
-pub fn Timebase.ticks_of_time(self, time: Milliseconds) -> Int { time * @captions.frames }
+pub spec fn Timebase.ticks_per_frame(self) -> Int { 1000 * @captions.seconds }
+
+pub fn Timebase.ticks_of_time(self, time: Milliseconds) -> Int {
+  // As frames of film, this is exactly the time in seconds multiplied by the captions' rate.
+  claim result * 1000 * @captions.seconds == time * @captions.frames * @ticks_per_frame()
+
+  time * @captions.frames
+}
 
 pub fn Timebase.ticks_of_frames(self, frames: FilmFrames) -> Int {
+  claim result == frames * @ticks_per_frame()
+
   frames * 1000 * @captions.seconds
 }
 
-// Returns the machine's count once `ticks / divisor` of film has been projected. A tie goes up.
+// Says that `frame` is within half a frame of the machine's exact count, `exact / scale`, once
+// `ticks / divisor` of film has been projected. Only one frame is, since a tie goes up.
+pub spec fn Timebase.is_nearest(self, frame: Int, ticks: Int, divisor: Int) -> Bool {
+  exact = ticks * 24 * @projection.seconds
+  scale = divisor * @ticks_per_frame() * @projection.frames
+  -scale < 2 * (frame * scale - exact) <= scale
+}
+
 pub fn Timebase.nearest_frame(self, ticks: i128, divisor: Int = 1) -> Int {
   require ticks >= 0, divisor > 0
-
-  // The result is within half a frame of the exact count, which is `exact / scale`.
-  spec exact = ticks * 24 * @projection.seconds
-  spec scale = divisor * 1000 * @captions.seconds * @projection.frames
-  claim -scale < 2 * (result * scale - exact) <= scale
+  claim @is_nearest(result, ticks, divisor)
 
   numerator = ticks * machine_fps * @projection.seconds
   denominator = i128(divisor) * @ticks_of_frames(1) * @projection.frames
