@@ -34,6 +34,10 @@ pub type Print {
 }
   claim footage.follow_one_another(@reels)
 
+pub spec fn Print.has(self, tick: Int) -> Bool {
+  any reel in @reels { reel.has(tick) }
+}
+
 spec fn frames_in(reels: [InspectedReel]) -> Int { reels.sum(reel => reel.frames) }
 
 // `frame` counts from the start of the complete reel.

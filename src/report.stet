@@ -6,6 +6,7 @@ import ./prints { Print }
 import ./retiming
 import ./schedule { Cue }
 import ./timebase { machine_fps }
+import ./footage
 
 pub type CharactersPerSecond = Int where it >= 1
 
@@ -35,16 +36,33 @@ fn fits_screen(words: [Word], columns: Columns) -> Bool {
     and lines.all(line => unicode.display_width(line_text(line)) <= columns)
 }
 
-fn loses_footage(caption: Caption, print: Print) -> Bool {
+spec fn has_all_footage(caption: Caption, print: Print) -> Bool {
   span = retiming.footage_of(caption, print)
+  every tick in span.start..span.end { print.has(tick) }
+}
+
+fn loses_footage(caption: Caption, print: Print) -> Bool {
+  claim result == not has_all_footage(caption, print)
+
+  span = retiming.footage_of(caption, print)
+  proof footage.reels_fill_span(print.reels, span.start, span.end)
   print.reels.sum(reel => reel.projected_by(span.end) - reel.projected_by(span.start))
     < span.length()
 }
 
 pub fn on_footage(captions: [Caption], print: Print) -> List<Finding> {
-  // No caption is left out without being reported.
+  // A caption is listed as missing just when it's left out, and as shortened just when it's shown
+  // with only part of its footage.
   claim every caption in captions {
-    if retiming.is_missing(caption, print) { result.has(:missing(caption)) }
+    is_shown = retiming.has_some_footage(caption, print)
+    result.has(:missing(caption)) == (not is_shown)
+      and result.has(:shortened(caption)) == (is_shown and not has_all_footage(caption, print))
+  }
+
+  claim every finding in result {
+    any caption in captions {
+      finding == :missing(caption) or finding == :shortened(caption)
+    }
   }
 
   var findings = List<Finding>()

@@ -10,26 +10,30 @@ import ./timebase { Timebase }
 data Showing { reel: Size, start: Int, end: Int }
 
 pub fn footage_of(caption: Caption, print: Print) -> Span {
+  claim result.start == caption.start * print.timebase.captions.frames
+  claim result.end == caption.end * print.timebase.captions.frames
+
   Span {
     start: print.timebase.ticks_of_time(caption.start),
     end: print.timebase.ticks_of_time(caption.end),
   }
 }
 
+pub spec fn has_some_footage(caption: Caption, print: Print) -> Bool {
+  span = footage_of(caption, print)
+  any tick in span.start..span.end { print.has(tick) }
+}
+
 pub fn is_missing(caption: Caption, print: Print) -> Bool {
-  // A caption isn't missing if the print has even an instant of it.
-  claim every tick: Int {
-    if footage_of(caption, print).has(tick) and any reel in print.reels { reel.has(tick) } {
-      not result
-    }
-  }
+  // A caption is missing just when the print lacks every instant of it.
+  claim result == not has_some_footage(caption, print)
 
   span = footage_of(caption, print)
   not print.reels.any(reel => reel.shows(span))
 }
 
 spec fn words_to_show(caption: Caption, print: Print) -> List<Word> {
-  if is_missing(caption, print) { [] } else { caption.words }
+  if has_some_footage(caption, print) { caption.words } else { [] }
 }
 
 fn showings_of(span: Span, print: Print) -> List<Showing> {

@@ -20,3 +20,29 @@ proof fn stretches_count_ticks(reel: Reel, end: Int) {
     tick_is_counted_once(reel.surviving, end - 1)
   }
 }
+
+spec fn ticks_between(reels: [Reel], start: Int, end: Int) -> Int {
+  reels.sum(reel => reel.ticks_before(end) - reel.ticks_before(start))
+}
+
+proof fn tick_is_on_one_reel(reels: [Reel], start: Int, tick: Int) {
+  require follow_one_another(reels), tick >= 0
+  claim ticks_between(reels, start, tick + 1)
+    == ticks_between(reels, start, tick) + Int(any reel in reels { reel.has(tick) })
+
+  if reels.size > 0 { tick_is_on_one_reel(reels[..reels.size - 1], start, tick) }
+}
+
+// The reels' shares of a span add up to its length just when they have all of it.
+pub proof fn reels_fill_span(reels: [Reel], start: Int, end: Int) {
+  require follow_one_another(reels), 0 <= start <= end
+  claim ticks_between(reels, start, end) <= end - start
+  claim (ticks_between(reels, start, end) == end - start) == every tick in start..end {
+    any reel in reels { reel.has(tick) }
+  }
+
+  if start < end {
+    reels_fill_span(reels, start, end - 1)
+    tick_is_on_one_reel(reels, start, end - 1)
+  }
+}
