@@ -2,8 +2,9 @@
 import ./captions { Caption, Word }
 import ./footage { Reel, Span }
 import ./layout { Columns }
+import ./plans { fill_showing, is_plan_of, share_time, weight_of, words_to_show }
 import ./prints { Print }
-import ./schedule { Cue, Schedule }
+import ./schedule { Cue, Schedule, on_reel, words_in }
 import ./timebase { Timebase }
 
 // A caption's time on one reel, in ticks of what that reel has projected.
@@ -32,16 +33,31 @@ pub fn is_missing(caption: Caption, print: Print) -> Bool {
   not print.reels.any(reel => reel.shows(span))
 }
 
-spec fn words_to_show(caption: Caption, print: Print) -> List<Word> {
-  if has_some_footage(caption, print) { caption.words } else { [] }
+spec fn Showing.is_of(self, span: Span, print: Print) -> Bool {
+  print.reels.get(@reel) is some(reel)
+    and @start == reel.ticks_before(span.start)
+    and @end == reel.ticks_before(span.end)
+    and @start < @end
+}
+
+spec fn are_in_reel_order(showings: [Showing]) -> Bool {
+  every later in 0..showings.size {
+    every earlier in 0..later { showings[earlier].reel < showings[later].reel }
+  }
 }
 
 fn showings_of(span: Span, print: Print) -> List<Showing> {
   claim result.is_empty() == not print.reels.any(reel => reel.shows(span))
+  claim every showing in result { showing.is_of(span, print) }
+  claim are_in_reel_order(result)
 
   var showings = List<Showing>()
   for index, reel in print.reels {
+    invariant every showing in showings { showing.reel < index and showing.is_of(span, print) }
+    invariant are_in_reel_order(showings)
+
     if not reel.shows(span) { continue }
+    proof footage.ticks_add_up(reel, span.start, span.end)
     showings.push(Showing {
       reel: index,
       start: reel.projected_by(span.start),
@@ -59,49 +75,63 @@ fn showings_of(span: Span, print: Print) -> List<Showing> {
 
 // Returns the frame at which `done / total` of the showing has passed.
 fn Showing.frame_after(self, done: Int, total: Int, timebase: Timebase) -> Int {
+  claim timebase.is_nearest(result, @start * total + (@end - @start) * done, total)
+
   timebase.nearest_frame(i128(@start) * total + i128(@end - @start) * done, divisor: total)
 }
 
-// The space after a word counts too.
-fn characters_in(words: [Word]) -> Int { words.sum(word => word.text.char_count() + 1) }
+fn characters_in(words: [Word]) -> Int {
+  claim result == weight_of(words)
 
-// If the words need several cues, those share the time in proportion to their characters.
-fn add_showing(
-  edit schedule: Schedule,
-  showing: Showing,
-  words: [Word],
-  timebase: Timebase,
-  columns: Columns,
-) {
-  claim schedule.words() == (old schedule).words() + words
-
-  if words.is_empty() { return }
-
-  total = characters_in(words)
-  var done = 0
-  pieces = layout.split(words, columns)
-  for at, piece in pieces {
-    invariant schedule.words() == (old schedule).words() + layout.joined(pieces[..at])
-
-    start = showing.frame_after(done, total, timebase)
-    done += characters_in(piece)
-    end = showing.frame_after(done, total, timebase)
-    schedule.add(Cue { reel: showing.reel, start, end, words: piece })
-  }
+  words.sum(word => word.text.char_count() + 1)
 }
 
-fn add_caption(edit schedule: Schedule, caption: Caption, print: Print, columns: Columns) {
-  claim schedule.words() == (old schedule).words() + words_to_show(caption, print)
+// If the words need several cues, those share the time in proportion to their characters.
+fn Showing.cues(self, words: [Word], timebase: Timebase, columns: Columns) -> List<Cue> {
+  claim words_in(result) == words
+  claim every cue in result { cue.reel == @reel }
+  claim share_time(result, @start, @end, weight_of(words), timebase)
 
-  showings = showings_of(footage_of(caption, print), print)
-  if showings.is_empty() { return }
+  if words.is_empty() { return [] }
 
+  total = characters_in(words)
+  var cues = List<Cue>(), done = 0
+  pieces = layout.split(words, columns)
+  for at, piece in pieces {
+    invariant words_in(cues) == layout.joined(pieces[..at])
+    invariant done == weight_of(words_in(cues))
+    invariant every cue in cues { cue.reel == @reel }
+    invariant share_time(cues, @start, @end, total, timebase)
+
+    start = @frame_after(done, total, timebase)
+    done += characters_in(piece)
+    end = @frame_after(done, total, timebase)
+    cues.push(Cue { reel: @reel, start, end, words: piece })
+  }
+
+  cues
+}
+
+fn plan_cues(caption: Caption, print: Print, columns: Columns) -> List<Cue> {
+  claim is_plan_of(result, caption, print)
+
+  span = footage_of(caption, print)
+  showings = showings_of(span, print)
+  if showings.is_empty() { return [] }
+
+  var cues = List<Cue>()
   shares = layout.divide(caption.words, showings.map(showing => showing.end - showing.start))
   for at, words in shares {
-    invariant schedule.words() == (old schedule).words() + layout.joined(shares[..at])
+    invariant words_in(cues) == layout.joined(shares[..at])
+    invariant every cue in cues { at > 0 and cue.reel <= showings[at - 1].reel }
+    invariant every reel in 0..print.reels.size {
+      fill_showing(on_reel(cues, reel), span, reel, print)
+    }
 
-    add_showing(edit schedule, showings[at], words, print.timebase, columns)
+    cues.append(showings[at].cues(words, print.timebase, columns))
   }
+
+  cues
 }
 
 // Any footage at all may have a caption, which needs a frame.
@@ -127,7 +157,7 @@ pub fn retime(captions: [Caption], print: Print, columns: Columns) -> Schedule {
       fail AfterLastReel { caption: caption.number }
     }
 
-    add_caption(edit schedule, caption, print, columns)
+    schedule.add_all(plan_cues(caption, print, columns))
   }
 
   schedule

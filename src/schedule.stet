@@ -18,13 +18,17 @@ spec fn is_over_before(cue: Cue, later: Cue) -> Bool {
   cue.reel < later.reel or (cue.reel == later.reel and cue.end <= later.start)
 }
 
-pub spec fn Schedule.words(self) -> List<Word> { @cues.flat_map(cue => cue.words) }
+pub spec fn on_reel(cues: [Cue], reel: Int) -> List<Cue> { cues.filter(cue => cue.reel == reel) }
+
+pub spec fn words_in(cues: [Cue]) -> List<Word> { cues.flat_map(cue => cue.words) }
+
+pub spec fn Schedule.words(self) -> List<Word> { words_in(@cues) }
 
 pub fn Schedule.new(take reel_frames: List<Int>) -> Schedule { Schedule { reel_frames, cues: [] } }
 
 // Rounding can leave a very brief cue with no frames, and its words still have to be shown. So it's
 // given one frame, and cues that then need the same frame become one cue.
-pub fn Schedule.add(edit self, cue: Cue) {
+fn Schedule.add(edit self, cue: Cue) {
   require cue.reel < @reel_frames.size and @reel_frames[cue.reel] > 0
   require 0 <= cue.start <= cue.end <= @reel_frames[cue.reel]
   require if @cues.last() is some(last) { last.reel <= cue.reel }
@@ -45,4 +49,11 @@ pub fn Schedule.add(edit self, cue: Cue) {
   } else {
     @cues.push(Cue { ..cue, start, end })
   }
+}
+
+pub fn Schedule.add_all(edit self, cues: [Cue]) {
+  claim @words() == (old self).words() + words_in(cues)
+  claim @reel_frames == old @reel_frames
+
+  for cue in cues { @add(cue) }
 }

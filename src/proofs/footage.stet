@@ -21,6 +21,16 @@ proof fn stretches_count_ticks(reel: Reel, end: Int) {
   }
 }
 
+pub proof fn ticks_add_up(reel: Reel, start: Int, end: Int) {
+  require start <= end
+  decreases end - start
+  claim reel.ticks_before(start) <= reel.ticks_before(end)
+  claim (reel.ticks_before(start) < reel.ticks_before(end))
+    == any tick in start..end { reel.has(tick) }
+
+  if start < end { ticks_add_up(reel, start, end - 1) }
+}
+
 spec fn ticks_between(reels: [Reel], start: Int, end: Int) -> Int {
   reels.sum(reel => reel.ticks_before(end) - reel.ticks_before(start))
 }

@@ -1,0 +1,49 @@
+// Says when a caption's cues should be shown. Only claims use this, and retiming.stet has to meet
+// it.
+//
+// A caption's plan is its cues as they're first rounded, when some may have no frames.
+import ./captions { Caption, Word }
+import ./footage { Span }
+import ./prints { Print }
+import ./retiming { footage_of, has_some_footage }
+import ./schedule { Cue, on_reel, words_in }
+import ./timebase { Timebase }
+
+// This leaves open where the caption is broken, and settles every frame once that's chosen.
+pub spec fn is_plan_of(cues: [Cue], caption: Caption, print: Print) -> Bool {
+  span = footage_of(caption, print)
+  words_in(cues) == words_to_show(caption, print)
+    and every cue in cues { cue.reel < print.reels.size }
+    and every reel in 0..print.reels.size { fill_showing(on_reel(cues, reel), span, reel, print) }
+}
+
+pub spec fn words_to_show(caption: Caption, print: Print) -> List<Word> {
+  if has_some_footage(caption, print) { caption.words } else { [] }
+}
+
+// If a reel has any of the cues, it has some of the span, and they last for as long as that does.
+pub spec fn fill_showing(cues: [Cue], span: Span, index: Int, print: Print) -> Bool {
+  reel = print.reels.get(index) else return false
+  start = reel.ticks_before(span.start)
+  end = reel.ticks_before(span.end)
+  cues.is_empty()
+    or (start < end and share_time(cues, start, end, weight_of(words_in(cues)), print.timebase))
+}
+
+// The cues share the ticks from `start` to `end` by weight, and each of their times is the exact
+// one, rounded once.
+pub spec fn share_time(cues: [Cue], start: Int, end: Int, total: Int, timebase: Timebase) -> Bool {
+  every at, cue in cues {
+    before = weight_of(words_in(cues[..at]))
+    after = before + weight_of(cue.words)
+    timebase.is_nearest(cue.start, start * total + (end - start) * before, total)
+      and timebase.is_nearest(cue.end, start * total + (end - start) * after, total)
+  }
+}
+
+// This is the words' characters, with a space after each word.
+pub spec fn weight_of(words: [Word]) -> Int {
+  claim result >= words.size
+
+  words.sum(word => word.text.char_count()) + words.size
+}
