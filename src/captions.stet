@@ -99,12 +99,22 @@ fn can_end_early(caption: Caption, end: Milliseconds) -> Bool {
 
 fn old_writers_frame(time: Milliseconds) -> Int { (time * 24 + 500) / 1000 }
 
+pub spec fn are_apart(captions: [Caption]) -> Bool {
+  every later in 0..captions.size {
+    every earlier in 0..later { captions[earlier].end <= captions[later].start }
+  }
+}
+
 pub fn parse(subrip: Str) -> List<Caption> {
+  claim if succeeds { are_apart(result) }
+
   // The old writer also took a lone CR as the end of a line.
   text = subrip.replace("\r\n", "\n").replace("\r", "\n")
   lines = text.lines()
   var captions = List<Caption>(), from = 0
   while from < lines.size {
+    invariant are_apart(captions)
+
     to = from + (lines[from..].find_where(line => line.trim().is_empty()) else (lines.size - from))
     if from < to and parse_block(lines, from, to) is some(caption) {
       if captions.last() is some(previous) and caption.start < previous.end {

@@ -2,17 +2,41 @@
 // it.
 //
 // A caption's plan is its cues as they're first rounded, when some may have no frames.
-import ./captions { Caption, Word }
-import ./footage { Span }
+part proofs/plans
+
+import ./captions { Caption, Word, are_apart }
+import ./footage { Reel, Span }
 import ./prints { Print }
 import ./retiming { footage_of, has_some_footage }
-import ./schedule { Cue, on_reel, words_in }
+import ./schedule { Cue, Schedule, are_in_order, is_over_before, on_reel, words_in }
 import ./timebase { Timebase }
+
+pub spec fn is_timed_for(schedule: Schedule, captions: [Caption], print: Print) -> Bool {
+  are_lengths_of(schedule.reel_frames, print) and any plans: List<List<Cue>> {
+    are_plans_of(plans, captions, print) and schedule.added() == plans.flat_map(cues => cues)
+  }
+}
+
+pub spec fn are_lengths_of(reel_frames: [Int], print: Print) -> Bool {
+  reel_frames.size == print.reels.size
+    and every at, reel in print.reels { is_length_of(reel_frames[at], reel, print.timebase) }
+}
+
+pub spec fn is_length_of(frames: Int, reel: Reel, timebase: Timebase) -> Bool {
+  ticks = reel.ticks_before(Int.max_value())
+  frames == max(timebase.frame_at(ticks), min(ticks, 1))
+}
+
+pub spec fn are_plans_of(plans: [List<Cue>], captions: [Caption], print: Print) -> Bool {
+  plans.size == captions.size
+    and every at, caption in captions { is_plan_of(plans[at], caption, print) }
+}
 
 // This leaves open where the caption is broken, and settles every frame once that's chosen.
 pub spec fn is_plan_of(cues: [Cue], caption: Caption, print: Print) -> Bool {
   span = footage_of(caption, print)
   words_in(cues) == words_to_show(caption, print)
+    and are_in_order(cues)
     and every cue in cues { cue.reel < print.reels.size }
     and every reel in 0..print.reels.size { fill_showing(on_reel(cues, reel), span, reel, print) }
 }

@@ -1,10 +1,10 @@
 // Places each caption on the print, as one cue or several.
-import ./captions { Caption, Word }
+import ./captions { Caption, Word, are_apart }
 import ./footage { Reel, Span }
 import ./layout { Columns }
 import ./plans { fill_showing, is_plan_of, share_time, weight_of, words_to_show }
 import ./prints { Print }
-import ./schedule { Cue, Schedule, on_reel, words_in }
+import ./schedule { Cue, Schedule, are_in_order, on_reel, words_in }
 import ./timebase { Timebase }
 
 // A caption's time on one reel, in ticks of what that reel has projected.
@@ -73,9 +73,14 @@ fn showings_of(span: Span, print: Print) -> List<Showing> {
   if visible.is_empty() { showings } else { visible }
 }
 
+// This is multiplied by `total`, which keeps it whole.
+spec fn Showing.ticks_after(self, done: Int, total: Int) -> Int {
+  @start * total + (@end - @start) * done
+}
+
 // Returns the frame at which `done / total` of the showing has passed.
 fn Showing.frame_after(self, done: Int, total: Int, timebase: Timebase) -> Int {
-  claim timebase.is_nearest(result, @start * total + (@end - @start) * done, total)
+  claim timebase.is_nearest(result, @ticks_after(done, total), total)
 
   timebase.nearest_frame(i128(@start) * total + i128(@end - @start) * done, divisor: total)
 }
@@ -88,25 +93,31 @@ fn characters_in(words: [Word]) -> Int {
 
 // If the words need several cues, those share the time in proportion to their characters.
 fn Showing.cues(self, words: [Word], timebase: Timebase, columns: Columns) -> List<Cue> {
+  proved require @start < @end
   claim words_in(result) == words
   claim every cue in result { cue.reel == @reel }
+  claim are_in_order(result)
   claim share_time(result, @start, @end, weight_of(words), timebase)
 
   if words.is_empty() { return [] }
 
   total = characters_in(words)
-  var cues = List<Cue>(), done = 0
+  var cues = List<Cue>(), done = 0, start = @frame_after(0, total, timebase)
   pieces = layout.split(words, columns)
   for at, piece in pieces {
     invariant words_in(cues) == layout.joined(pieces[..at])
     invariant done == weight_of(words_in(cues))
     invariant every cue in cues { cue.reel == @reel }
     invariant share_time(cues, @start, @end, total, timebase)
+    invariant timebase.is_nearest(start, @ticks_after(done, total), total)
+    invariant are_in_order(cues) and every cue in cues { cue.end <= start }
 
-    start = @frame_after(done, total, timebase)
+    spec from = @ticks_after(done, total)
     done += characters_in(piece)
     end = @frame_after(done, total, timebase)
+    proof plans.rounding_keeps_order(timebase, total, from, start, @ticks_after(done, total), end)
     cues.push(Cue { reel: @reel, start, end, words: piece })
+    start = end
   }
 
   cues
@@ -123,6 +134,7 @@ fn plan_cues(caption: Caption, print: Print, columns: Columns) -> List<Cue> {
   shares = layout.divide(caption.words, showings.map(showing => showing.end - showing.start))
   for at, words in shares {
     invariant words_in(cues) == layout.joined(shares[..at])
+    invariant are_in_order(cues)
     invariant every cue in cues { at > 0 and cue.reel <= showings[at - 1].reel }
     invariant every reel in 0..print.reels.size {
       fill_showing(on_reel(cues, reel), span, reel, print)
@@ -136,14 +148,20 @@ fn plan_cues(caption: Caption, print: Print, columns: Columns) -> List<Cue> {
 
 // Any footage at all may have a caption, which needs a frame.
 fn frames_in(reel: Reel, timebase: Timebase) -> Int {
+  claim plans.is_length_of(result, reel, timebase)
+
   if reel.surviving.is_empty() { 0 } else { max(timebase.nearest_frame(reel.length()), 1) }
 }
 
 // This usually means a wrong frame rate or a forgotten reel, so it isn't taken as missing footage.
 pub data AfterLastReel { caption: Int }
 
-// The captions have to be in order.
 pub fn retime(captions: [Caption], print: Print, columns: Columns) -> Schedule {
+  proved require are_apart(captions)
+
+  // Each cue is on a reel that has its caption's footage, at the frames nearest to its exact times.
+  claim if succeeds { plans.is_timed_for(result, captions, print) }
+
   // Every word is scheduled once, in order, unless its caption's footage is missing.
   claim if succeeds {
     result.words() == captions.flat_map(caption => words_to_show(caption, print))
@@ -152,12 +170,21 @@ pub fn retime(captions: [Caption], print: Print, columns: Columns) -> Schedule {
   claim fails == any caption in captions { footage_of(caption, print).start >= print.end }
 
   var schedule = Schedule(print.reels.map(reel => frames_in(reel, print.timebase)))
-  for caption in captions {
+  spec var planned: List<List<Cue>> = []
+  for at, caption in captions {
+    invariant plans.are_plans_of(planned, captions[..at], print)
+    invariant schedule.added() == planned.flat_map(cues => cues)
+    invariant plans.are_lengths_of(schedule.reel_frames, print)
+    invariant schedule.words() == captions[..at].flat_map(done => words_to_show(done, print))
+
     if footage_of(caption, print).start >= print.end {
       fail AfterLastReel { caption: caption.number }
     }
 
-    schedule.add_all(plan_cues(caption, print, columns))
+    plan = plan_cues(caption, print, columns)
+    spec planned = planned + [plan]
+    proof plans.plans_are_in_order(planned, captions[..at + 1], print)
+    schedule.add_all(plan)
   }
 
   schedule

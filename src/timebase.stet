@@ -59,6 +59,13 @@ pub spec fn Timebase.is_nearest(self, frame: Int, ticks: Int, divisor: Int) -> B
   -scale < 2 * (frame * scale - exact) <= scale
 }
 
+pub spec fn Timebase.frame_at(self, ticks: Int) -> Int {
+  claim @is_nearest(result, ticks, 1)
+
+  scale = @ticks_per_frame() * @projection.frames
+  (2 * ticks * 24 * @projection.seconds + scale).floor_div(2 * scale)
+}
+
 pub fn Timebase.nearest_frame(self, ticks: i128, divisor: Int = 1) -> Int {
   require ticks >= 0, divisor > 0
   claim @is_nearest(result, ticks, divisor)
