@@ -8,13 +8,24 @@ import ./captions { Caption, Word, are_apart }
 import ./footage { Reel, Span }
 import ./prints { Print }
 import ./retiming { footage_of, has_some_footage }
-import ./schedule { Cue, Schedule, are_in_order, is_over_before, on_reel, words_in }
+import ./schedule {
+  Cue, Schedule, are_in_order, cues_follow_those_added, is_over_before, on_reel, words_in,
+}
 import ./timebase { Timebase }
 
 pub spec fn is_timed_for(schedule: Schedule, captions: [Caption], print: Print) -> Bool {
   are_lengths_of(schedule.reel_frames, print) and any plans: List<List<Cue>> {
     are_plans_of(plans, captions, print) and schedule.added() == plans.flat_map(cues => cues)
   }
+}
+
+// The cue's reel has some of the span, and the cue is shown only while that's on the screen, give
+// or take `slack` frames.
+pub spec fn is_during(cue: Cue, span: Span, print: Print, slack: Int) -> Bool {
+  reel = print.reels.get(cue.reel) else return false
+  print.timebase.frame_at(reel.ticks_before(span.start)) - slack <= cue.start <= cue.end
+    and cue.end <= print.timebase.frame_at(reel.ticks_before(span.end)) + slack
+    and any tick in span.start..span.end { reel.has(tick) }
 }
 
 pub spec fn are_lengths_of(reel_frames: [Int], print: Print) -> Bool {

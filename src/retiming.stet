@@ -162,6 +162,15 @@ pub fn retime(captions: [Caption], print: Print, columns: Columns) -> Schedule {
   // Each cue is on a reel that has its caption's footage, at the frames nearest to its exact times.
   claim if succeeds { plans.is_timed_for(result, captions, print) }
 
+  // However long the film, no cue strays more than a frame from the footage of a caption.
+  claim if succeeds {
+    every cue in result.cues {
+      any caption in captions {
+        plans.is_during(cue, footage_of(caption, print), print, slack: 1)
+      }
+    }
+  }
+
   // Every word is scheduled once, in order, unless its caption's footage is missing.
   claim if succeeds {
     result.words() == captions.flat_map(caption => words_to_show(caption, print))
@@ -184,8 +193,10 @@ pub fn retime(captions: [Caption], print: Print, columns: Columns) -> Schedule {
     plan = plan_cues(caption, print, columns)
     spec planned = planned + [plan]
     proof plans.plans_are_in_order(planned, captions[..at + 1], print)
+    proof plans.plan_fits_reels(plan, caption, print, schedule.reel_frames)
     schedule.add_all(plan)
   }
 
+  proof plans.cues_are_during_captions(schedule, planned, captions, print)
   schedule
 }

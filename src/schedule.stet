@@ -21,6 +21,10 @@ pub type Schedule {
     cue.is_made_of(@sources[at], @reel_frames.get(cue.reel) else 0)
   }
 
+pub spec fn Cue.fits(self, reel_frames: [Int]) -> Bool {
+  reel_frames.get(@reel) is some(frames) and frames > 0 and 0 <= @start <= @end <= frames
+}
+
 pub spec fn are_in_order(cues: [Cue]) -> Bool {
   every later in 0..cues.size {
     every earlier in 0..later { is_over_before(cues[earlier], cues[later]) }
@@ -48,6 +52,23 @@ spec fn Cue.is_in_time_for(self, source: Cue, reel_frames: Int) -> Bool {
 
 pub spec fn Schedule.added(self) -> List<Cue> { @sources.flat_map(cues => cues) }
 
+pub proof fn cues_follow_those_added(schedule: Schedule) {
+  claim every cue in schedule.cues {
+    any source in schedule.added() { cue.is_within_a_frame_of(source) }
+  }
+
+  prove every at, cue in schedule.cues {
+    any source in schedule.added() { cue.is_within_a_frame_of(source) }
+  } by {
+    prove any source in schedule.sources[at] { cue.is_within_a_frame_of(source) }
+    prove every source in schedule.sources[at] { schedule.added().has(source) }
+  }
+}
+
+pub spec fn Cue.is_within_a_frame_of(self, other: Cue) -> Bool {
+  @reel == other.reel and other.start - 1 <= @start and @end <= other.end + 1
+}
+
 pub spec fn on_reel(cues: [Cue], reel: Int) -> List<Cue> { cues.filter(cue => cue.reel == reel) }
 
 pub spec fn words_in(cues: [Cue]) -> List<Word> { cues.flat_map(cue => cue.words) }
@@ -62,7 +83,12 @@ fn Schedule.add(edit self, cue: Cue) {
   require cue.reel < @reel_frames.size and @reel_frames[cue.reel] > 0
   require 0 <= cue.start <= cue.end <= @reel_frames[cue.reel]
   require if @cues.last() is some(last) { last.reel <= cue.reel }
+
+  // Callers prove those too, so no film can trip them.
+  proved require cue.fits(@reel_frames)
+  proved require if @cues.last() is some(last) { last.reel <= cue.reel }
   proved require every earlier in @added() { is_over_before(earlier, cue) }
+
   claim @added() == (old self).added() + [cue]
   claim @words() == (old self).words() + cue.words
   claim @reel_frames == old @reel_frames
@@ -92,6 +118,7 @@ fn Schedule.add(edit self, cue: Cue) {
 
 pub fn Schedule.add_all(edit self, cues: [Cue]) {
   proved require are_in_order(@added() + cues)
+  proved require every cue in cues { cue.fits(@reel_frames) }
   claim @added() == (old self).added() + cues
   claim @words() == (old self).words() + words_in(cues)
   claim @reel_frames == old @reel_frames
@@ -99,7 +126,10 @@ pub fn Schedule.add_all(edit self, cues: [Cue]) {
   for at, cue in cues {
     invariant @added() == (old self).added() + cues[..at]
     invariant @words() == (old self).words() + words_in(cues[..at])
+    invariant @reel_frames == old @reel_frames
 
+    prove every earlier in @added() { is_over_before(earlier, cue) }
+    proof cues_follow_those_added(self)
     @add(cue)
   }
 }

@@ -52,20 +52,54 @@ proof fn plans_are_apart(
   }
 }
 
-spec fn is_within(cue: Cue, span: Span, print: Print) -> Bool {
-  reel = print.reels.get(cue.reel) else return false
-  print.timebase.frame_at(reel.ticks_before(span.start)) <= cue.start
-    and cue.end <= print.timebase.frame_at(reel.ticks_before(span.end))
-    and any tick in span.start..span.end { reel.has(tick) }
+pub proof fn plan_fits_reels(cues: [Cue], caption: Caption, print: Print, reel_frames: [Int]) {
+  require is_plan_of(cues, caption, print), are_lengths_of(reel_frames, print)
+  claim every cue in cues { cue.fits(reel_frames) }
+
+  plan_is_within_caption(cues, caption, print)
+  span = footage_of(caption, print)
+  prove every cue in cues { cue.fits(reel_frames) } by {
+    reel = print.reels[cue.reel]
+    footage.ticks_add_up(reel, span.start, span.end)
+    footage.ticks_add_up(reel, span.end, Int.max_value())
+    frames_keep_order(
+      print.timebase,
+      reel.ticks_before(span.end),
+      reel.ticks_before(Int.max_value()),
+    )
+  }
+}
+
+pub proof fn cues_are_during_captions(
+  schedule: Schedule,
+  plans: [List<Cue>],
+  captions: [Caption],
+  print: Print,
+) {
+  require are_plans_of(plans, captions, print), schedule.added() == plans.flat_map(cues => cues)
+  claim every cue in schedule.cues {
+    any caption in captions { is_during(cue, footage_of(caption, print), print, slack: 1) }
+  }
+
+  cues_follow_those_added(schedule)
+  prove every at, caption in captions {
+    every cue in plans[at] { is_during(cue, footage_of(caption, print), print, slack: 0) }
+  } by {
+    plan_is_within_caption(plans[at], caption, print)
+  }
+
+  prove every cue in schedule.added() {
+    any caption in captions { is_during(cue, footage_of(caption, print), print, slack: 0) }
+  }
 }
 
 // No cue is planned before its caption's footage reaches the screen, or after that has gone.
 proof fn plan_is_within_caption(cues: [Cue], caption: Caption, print: Print) {
   require is_plan_of(cues, caption, print)
-  claim every cue in cues { is_within(cue, footage_of(caption, print), print) }
+  claim every cue in cues { is_during(cue, footage_of(caption, print), print, slack: 0) }
 
   span = footage_of(caption, print)
-  prove every cue in cues { is_within(cue, span, print) } by {
+  prove every cue in cues { is_during(cue, span, print, slack: 0) } by {
     reel = print.reels[cue.reel]
     shared = on_reel(cues, cue.reel)
     prove shared.has(cue)
@@ -83,17 +117,21 @@ proof fn plan_is_within_caption(cues: [Cue], caption: Caption, print: Print) {
 proof fn shares_are_within(cues: [Cue], start: Int, end: Int, timebase: Timebase) {
   require start < end, share_time(cues, start, end, weight_of(words_in(cues)), timebase)
   claim every cue in cues {
-    timebase.frame_at(start) <= cue.start and cue.end <= timebase.frame_at(end)
+    timebase.frame_at(start) <= cue.start <= cue.end <= timebase.frame_at(end)
   }
 
   total = weight_of(words_in(cues))
   prove every at, cue in cues {
-    timebase.frame_at(start) <= cue.start and cue.end <= timebase.frame_at(end)
+    timebase.frame_at(start) <= cue.start <= cue.end <= timebase.frame_at(end)
   } by {
     before = weight_of(words_in(cues[..at]))
+    after = before + weight_of(cue.words)
     prove words_in(cues) == words_in(cues[..at]) + cue.words + words_in(cues[at + 1..])
     share_is_within(cue.start, start, end, before, total, timebase)
-    share_is_within(cue.end, start, end, before + weight_of(cue.words), total, timebase)
+    share_is_within(cue.end, start, end, after, total, timebase)
+    from = start * total + (end - start) * before
+    to = start * total + (end - start) * after
+    rounding_keeps_order(timebase, total, from, cue.start, to, cue.end)
   }
 }
 
