@@ -14,8 +14,16 @@ import ./read_back { File }
 import ./report
 import ./retiming
 
-// Nothing is saved until it has passed the check through the old reader.
-claim before save(_, _) { read_back.checked_files returned _ }
+// The cue files that are saved are the ones that passed the check through the old reader. They were
+// checked against the schedule for the captions and the print that were read.
+claim before save(_, cue_files, _) {
+  any retiming.retime(translation, print, _) returned schedule {
+    read_captions returned translation
+      and read_print returned print
+      and read_back.checked_files(schedule, translation, print, _) returned cue_files
+  }
+}
+
 claim never uses files except [files.read, save]
 
 // Retimes a film's captions for its print, and writes a cue file for each reel.
@@ -51,7 +59,17 @@ fn read_print(file: cli.File) -> Print {
 }
 
 // The folder appears whole or not at all, so reels that were timed for different prints never mix.
-fn save(out: Path, files: [File]) {
+fn save(out: Path, cue_files: [File], report_text: Str) {
+  claim before add_file(_, file) {
+    cue_files.has(file) or (file.name == "report.txt" and file.contents == report_text)
+  }
+
+  claim if succeeds {
+    every file in cue_files { add_file(_, file) returned _ }
+  }
+
+  claim never uses files except [file_trees.save_tree_with, add_file]
+
   options = system.TreeOptions {
     max_total_bytes: Size.largest(),
     mode: 0o666,
@@ -59,8 +77,13 @@ fn save(out: Path, files: [File]) {
   }
 
   file_trees.save_tree_with(out, options, (edit folder) => {
-    for file in files { folder.add_file(file.name, add => add(file.contents)) }
+    for file in cue_files { add_file(edit folder, file) }
+    add_file(edit folder, File { name: "report.txt", contents: report_text })
   })
+}
+
+fn add_file(edit folder: file_trees.TreeWriter, file: File) {
+  folder.add_file(file.name, add => add(file.contents))
 }
 
 fn run(options: Options) {
@@ -70,16 +93,16 @@ fn run(options: Options) {
     fail Failure.bad_input("caption {e.caption} starts after the last reel ends")
   }
 
-  var files = read_back.checked_files(schedule, translation, print, options.columns) catch e {
+  files = read_back.checked_files(schedule, translation, print, options.columns) catch e {
     fail Failure.failed_check("nothing was saved, because {e.message()}")
   }
 
   findings = report.on_footage(translation, print)
     + report.on_reading(schedule.cues, options.columns, options.reading_speed)
   lines = findings.map(finding => finding.line())
-  files.push(File { name: "report.txt", contents: lines.map(line => "{line}\n").join("") })
+  report_text = lines.map(line => "{line}\n").join("")
 
-  save(options.out.path(), files) catch e {
+  save(options.out.path(), files, report_text) catch e {
     fail Failure.not_written("can't create {options.out}: {e}")
   }
 

@@ -1,12 +1,12 @@
 // Turns a schedule into cue files, and checks them through the old reader.
 import glue
-import ./captions { Caption }
+import ./captions { Caption, Word }
 import ./cue_file { CueFile, Record }
 import ./layout { Columns }
 import ./old_reader { OldReader }
 import ./prints { Print }
 import ./retiming
-import ./schedule { Cue, Schedule }
+import ./schedule { Cue, Schedule, on_reel }
 
 pub data File { name: Text, contents: Text }
 
@@ -20,12 +20,38 @@ pub fn Mismatch.message(self) -> Text {
   }
 }
 
+spec fn is_record_of(record: Record, cue: Cue) -> Bool {
+  record.first == cue.start and record.last + 1 == cue.end and any lines: List<List<Word>> {
+    layout.joined(lines) == cue.words and are_texts_of(record.lines, lines)
+  }
+}
+
+spec fn are_texts_of(texts: [Text], lines: [List<Word>]) -> Bool {
+  texts.size == lines.size
+    and every at, line in lines { texts[at] == line.map(word => word.text).join(" ") }
+}
+
+spec fn is_reel_of(file: CueFile, schedule: Schedule, reel: Int) -> Bool {
+  cues = on_reel(schedule.cues, reel)
+  file.reel == reel + 1
+    and file.reel_count == schedule.reel_frames.size
+    and schedule.reel_frames.get(reel) == file.frames
+    and file.records.size == cues.size
+    and every at, cue in cues { is_record_of(file.records[at], cue) }
+}
+
 fn record_of(cue: Cue, columns: Columns) -> Record {
-  lines = layout.lines(cue.words, columns).map(line => layout.line_text(line))
+  claim is_record_of(result, cue)
+
+  wrapped = layout.lines(cue.words, columns)
+  lines = wrapped.map(line => layout.line_text(line))
+  prove are_texts_of(lines, wrapped)
   Record { first: cue.start, last: cue.end - 1, lines }
 }
 
 fn cue_file_of(schedule: Schedule, reel: Size, title: Str, columns: Columns) -> CueFile {
+  claim is_reel_of(result, schedule, reel)
+
   CueFile {
     title,
     reel: reel + 1,
@@ -46,6 +72,15 @@ fn expected_words(captions: [Caption], print: Print) -> List<Text> {
   kept.flat_map(caption => caption.words.map(word => word.text))
 }
 
+// The old reader was given each file's very bytes, and found that reel's cues in them.
+spec fn were_read_back(files: [File], schedule: Schedule) -> Bool {
+  every reel, file in files {
+    any OldReader.read_reel(contents) returned found {
+      contents == file.contents.bytes and is_reel_of(found, schedule, reel)
+    }
+  }
+}
+
 // The times are compared with the schedule's, and the words with the translator's own.
 pub fn checked_files(
   schedule: Schedule,
@@ -53,8 +88,14 @@ pub fn checked_files(
   print: Print,
   columns: Columns,
 ) -> List<File> {
+  claim if succeeds {
+    result.size == schedule.reel_frames.size and were_read_back(result, schedule)
+  }
+
   var files = List<File>(), words = List<Text>()
   for reel in 0..schedule.reel_frames.size {
+    invariant files.size == reel and were_read_back(files, schedule)
+
     written = cue_file_of(schedule, reel, print.title, columns)
     file = File { name: written.name(), contents: written.encode() }
     found = OldReader.read_reel(file.contents) catch glue.LibraryError(e) {
