@@ -58,14 +58,16 @@ fn read_print(file: cli.File) -> Print {
   }
 }
 
+fn report_file(lines: [Text]) -> File {
+  File { name: "report.txt", contents: lines.map(line => "{line}\n").join("") }
+}
+
 // The folder appears whole or not at all, so reels that were timed for different prints never mix.
-fn save(out: Path, cue_files: [File], report_text: Str) {
-  claim before add_file(_, file) {
-    cue_files.has(file) or (file.name == "report.txt" and file.contents == report_text)
-  }
+fn save(out: Path, cue_files: [File], report_lines: [Text]) {
+  claim before add_file(_, file) { cue_files.has(file) or file == report_file(report_lines) }
 
   claim if succeeds {
-    every file in cue_files { add_file(_, file) returned _ }
+    every file in cue_files + [report_file(report_lines)] { add_file(_, file) returned _ }
   }
 
   claim never uses files except [file_trees.save_tree_with, add_file]
@@ -78,7 +80,7 @@ fn save(out: Path, cue_files: [File], report_text: Str) {
 
   file_trees.save_tree_with(out, options, (edit folder) => {
     for file in cue_files { add_file(edit folder, file) }
-    add_file(edit folder, File { name: "report.txt", contents: report_text })
+    add_file(edit folder, report_file(report_lines))
   })
 }
 
@@ -87,6 +89,17 @@ fn add_file(edit folder: file_trees.TreeWriter, file: File) {
 }
 
 fn run(options: Options) {
+  // The report that's saved has a line for each finding about the cues that were checked.
+  claim before save(_, cue_files, report_lines) {
+    any read_back.checked_files(schedule, translation, print, columns) returned checked {
+      findings = report.on_footage(translation, print)
+        + report.on_reading(schedule.cues, columns, options.reading_speed)
+      checked == cue_files and report_lines == findings.map(finding => finding.line())
+    }
+  }
+
+  claim if succeeds { save returned _ }
+
   translation = read_captions(options.captions)
   print = read_print(options.print)
   schedule = retiming.retime(translation, print, options.columns) catch e {
@@ -100,9 +113,8 @@ fn run(options: Options) {
   findings = report.on_footage(translation, print)
     + report.on_reading(schedule.cues, options.columns, options.reading_speed)
   lines = findings.map(finding => finding.line())
-  report_text = lines.map(line => "{line}\n").join("")
 
-  save(options.out.path(), files, report_text) catch e {
+  save(options.out.path(), files, lines) catch e {
     fail Failure.not_written("can't create {options.out}: {e}")
   }
 

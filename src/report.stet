@@ -86,7 +86,7 @@ pub fn on_reading(cues: [Cue], columns: Columns, speed: CharactersPerSecond) -> 
   }
 
   claim every finding in result {
-    if finding is :too_brief(cue, _) { is_too_brief(cue, speed) }
+    if finding is :too_brief(cue, _) { cues.has(cue) and is_too_brief(cue, speed) }
   }
 
   var findings = List<Finding>()
