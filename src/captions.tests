@@ -18,8 +18,9 @@ expect parse("").is_empty()
 expect parse("1\n00:00:01,000 --> 00:00:02,000\n<i></i>\n").is_empty()
 expect parse_time("99:59:59,999") == 359_999_999 and parse_time("1:00:00,000") == 3_600_000
 
-expect parse_time(each("100:00:00,000", "00:60:00,000", "00:00:01,5", "00:-1:00,000", ":00:00,000"))
-  is none
+expect parse_time(
+  each("100:00:00,000", "00:60:00,000", "00:00:60,000", "00:00:01,5", "00:-1:00,000", ":00:00,000")
+) is none
 
 test "each mistake is reported with its line" {
   first = "1\n00:00:01,000 --> 00:00:02,000\nHello\n"

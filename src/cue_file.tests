@@ -1,3 +1,4 @@
+import glue
 import ./old_reader { OldReader }
 import ./old_writer { OldWriter }
 
@@ -38,6 +39,23 @@ test "a file has the old writer's bytes" (drafts: List<Draft>) {
 test "the old reader reads back what was written" (drafts: List<Draft>) {
   file = file_of(drafts)
   expect OldReader.read_reel(file.encode()) == file
+}
+
+test "text is refused for just the characters that the old reader refuses" {
+  for code in 0..=255 {
+    text = "a{Char(u8(code))}b"
+    file = CueFile {
+      ..file_of([]),
+      frames: 1,
+      records: [Record { first: 0, last: 0, lines: [text] }],
+    }
+
+    if can_hold(text) {
+      expect OldReader.read_reel(file.encode()) == file
+    } else {
+      expect OldReader.read_reel(file.encode()) fails glue.LibraryError { .. }
+    }
+  }
 }
 
 expect file_of([]).name() == "reel-03.cue"

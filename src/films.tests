@@ -42,6 +42,7 @@ table Short  | text: Str {
   no_words   | "<i></i>"
   escaped    | `a|b \ c*`
   full_width | "This line has all of the forty-two columns"
+  non_ascii  | "Лодки опаздывают, и радио молчит весь день\n港町港町港町港町港町 港町港町港町港町港町!"
 }
 
 // These are ways to write a caption that the old writer read. Each replaces part of a tidy one.

@@ -63,6 +63,15 @@ test "the screen's width and the reading speed can be chosen" with scenarios {
   })
 }
 
+test "a caption can't send commands to the terminal through the report" with scenarios {
+  with_tool(() => {
+    write_file("c.srt", "3\n00:01:01,000 --> 00:01:03,000\n\u{9b}2J")
+    printed = run_command("c.srt p.json out").stdout
+    expect printed.starts_with("missing: caption 3: ") and not printed.contains("\u{9b}")
+    expect read_file("out/report.txt") == "missing: caption 3: \u{9b}2J\n"
+  })
+}
+
 fn expect_refusal(arguments: Str, exit_code: u8, message: Str) {
   expect run_command(arguments) == CommandResult { exit_code, stderr: "cuewriter: {message}\n" }
   expect read_file("out/reel-01.cue") is none

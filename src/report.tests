@@ -17,6 +17,17 @@ test "a cue is too brief if it's even one frame short" {
     == ["too brief: caption 1, reel 2, frame 100, has 19 of the 20 frames it needs: No."]
 }
 
+test "a wide character takes two columns, but is read as one character" {
+  expect lines_for(24, words_of("港".repeat(17))).is_empty()
+  expect lines_for(23, words_of("港".repeat(17))).size == 1
+
+  (character, most): (Str, Int) = each(("x", 42), ("e\u{301}", 42), ("港", 21))
+  too_wide = character.repeat(most + 1)
+  expect lines_for(200, words_of(character.repeat(most))).is_empty()
+  expect lines_for(200, words_of(too_wide))
+    == ["too large: caption 1, reel 2, frame 100: {too_wide}"]
+}
+
 test "a cue that can't fit the screen is reported, with each of its captions" {
   long = "x".repeat(43)
   expect lines_for(200, words_of(long)) == ["too large: caption 1, reel 2, frame 100: {long}"]

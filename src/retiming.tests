@@ -39,6 +39,11 @@ test "a caption is divided at a reel change, at a nearby break" {
     == ["1 192..240 Come inside now,", "2 0..48 the rain is getting worse."]
 }
 
+test "a good break that's far from the reel change doesn't move words to the wrong reel" {
+  expect cues_of(print_of(), 8000, 12_000, "Look out. Those heavy boats never turn back")
+    == ["1 192..240 Look out. Those heavy", "2 0..48 boats never turn back"]
+}
+
 test "a caption stays whole if it has one word, or little time on one side" {
   expect cues_of(print_of(), 9000, 12_000, "Goodbye!") == ["2 0..48 Goodbye!"]
   expect cues_of(print_of(), 7000, 10_200, "Come inside, now.") == ["1 168..240 Come inside, now."]

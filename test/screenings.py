@@ -15,6 +15,7 @@ sys.dont_write_bytecode = True
 sys.path.insert(0, str(LEGACY))
 
 from cue_reader import read_reel
+from cue_writer import write_film
 
 HOUR = 3_600_000
 SENTENCES = ["Nobody has seen the boats since the storm began.", "The radio has been silent all day, and so have we."]
@@ -51,6 +52,14 @@ class Screenings(unittest.TestCase):
             subprocess.run(old_writer + ["28800"] * 6, check=True)
             self.assertEqual(len(cue_files(new)), 6)
             self.assertEqual(cue_files(new), cue_files(Path(f"old-{name}")))
+
+    def test_a_reel_of_over_a_megabyte_is_saved_whole(self):
+        captions = [(at, at + 3000, "The boats are late.") for at in range(0, 30 * HOUR, 4000)]
+        frames = 30 * HOUR * 24 // 1000
+        folder = run_command("platter", captions, 24, 24, [{"frames": frames}])
+        (old,) = write_film("platter", [frames], Path("platter.srt").read_text(encoding="utf-8"))
+        self.assertGreater(len(old), 2**20)
+        self.assertEqual(cue_files(folder), {"reel-01.cue": old})
 
     def test_every_time_in_the_longest_film_is_the_exact_one_rounded_once(self):
         caption_fps, projection_fps = Fraction(24_000, 1001), Fraction(37, 2)
