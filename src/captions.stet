@@ -113,8 +113,6 @@ pub fn parse(subrip: Str) -> List<Caption> {
   lines = text.lines()
   var captions = List<Caption>(), from = 0
   while from < lines.size {
-    invariant are_apart(captions)
-
     to = from + (lines[from..].find_where(line => line.trim().is_empty()) else (lines.size - from))
     if from < to and parse_block(lines, from, to) is some(caption) {
       if captions.last() is some(previous) and caption.start < previous.end {

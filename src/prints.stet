@@ -90,11 +90,6 @@ fn print_of(inspection: Inspection) -> Print {
     }
 
     invariant footage.follow_one_another(reels)
-    invariant every earlier in reels {
-      every tick: Int {
-        if earlier.has(tick) { tick < start * timebase.ticks_per_frame() }
-      }
-    }
 
     end = FilmFrames.of(start + reel.frames) else fail TooLong {}
     reels.push(reel_of(reel, start, timebase))

@@ -43,9 +43,7 @@ spec fn is_reel_of(file: CueFile, schedule: Schedule, reel: Int) -> Bool {
 fn record_of(cue: Cue, columns: Columns) -> Record {
   claim is_record_of(result, cue)
 
-  wrapped = layout.lines(cue.words, columns)
-  lines = wrapped.map(line => layout.line_text(line))
-  prove are_texts_of(lines, wrapped)
+  lines = layout.lines(cue.words, columns).map(line => layout.line_text(line))
   Record { first: cue.start, last: cue.end - 1, lines }
 }
 

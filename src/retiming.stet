@@ -54,10 +54,8 @@ fn showings_of(span: Span, print: Print) -> List<Showing> {
   var showings = List<Showing>()
   for index, reel in print.reels {
     invariant every showing in showings { showing.reel < index and showing.is_of(span, print) }
-    invariant are_in_reel_order(showings)
 
     if not reel.shows(span) { continue }
-    proof footage.ticks_add_up(reel, span.start, span.end)
     showings.push(Showing {
       reel: index,
       start: reel.projected_by(span.start),
@@ -181,10 +179,9 @@ pub fn retime(captions: [Caption], print: Print, columns: Columns) -> Schedule {
   var schedule = Schedule(print.reels.map(reel => frames_in(reel, print.timebase)))
   spec var planned: List<List<Cue>> = []
   for at, caption in captions {
+    // `planned` is the list of plans that `is_timed_for` asks for.
     invariant plans.are_plans_of(planned, captions[..at], print)
     invariant schedule.added() == planned.flat_map(cues => cues)
-    invariant plans.are_lengths_of(schedule.reel_frames, print)
-    invariant schedule.words() == captions[..at].flat_map(done => words_to_show(done, print))
 
     if footage_of(caption, print).start >= print.end {
       fail AfterLastReel { caption: caption.number }

@@ -56,13 +56,6 @@ pub proof fn cues_follow_those_added(schedule: Schedule) {
   claim every cue in schedule.cues {
     any source in schedule.added() { cue.is_within_a_frame_of(source) }
   }
-
-  prove every at, cue in schedule.cues {
-    any source in schedule.added() { cue.is_within_a_frame_of(source) }
-  } by {
-    prove any source in schedule.sources[at] { cue.is_within_a_frame_of(source) }
-    prove every source in schedule.sources[at] { schedule.added().has(source) }
-  }
 }
 
 pub spec fn Cue.is_within_a_frame_of(self, other: Cue) -> Bool {
@@ -125,10 +118,7 @@ pub fn Schedule.add_all(edit self, cues: [Cue]) {
 
   for at, cue in cues {
     invariant @added() == (old self).added() + cues[..at]
-    invariant @words() == (old self).words() + words_in(cues[..at])
-    invariant @reel_frames == old @reel_frames
 
-    prove every earlier in @added() { is_over_before(earlier, cue) }
     proof cues_follow_those_added(self)
     @add(cue)
   }

@@ -17,6 +17,8 @@ proof fn stretches_count_ticks(reel: Reel, end: Int) {
 
   if end > 0 {
     stretches_count_ticks(reel, end - 1)
+
+    // The stretches don't overlap, so the last tick lengthens at most one of them.
     tick_is_counted_once(reel.surviving, end - 1)
   }
 }

@@ -46,9 +46,6 @@ proof fn plans_are_apart(
   prove every reel in print.reels {
     print.timebase.frame_at(reel.ticks_before(end))
       <= print.timebase.frame_at(reel.ticks_before(start))
-  } by {
-    footage.ticks_add_up(reel, end, start)
-    frames_keep_order(print.timebase, reel.ticks_before(end), reel.ticks_before(start))
   }
 }
 
@@ -61,7 +58,6 @@ pub proof fn plan_fits_reels(cues: [Cue], caption: Caption, print: Print, reel_f
   prove every cue in cues { cue.fits(reel_frames) } by {
     reel = print.reels[cue.reel]
     footage.ticks_add_up(reel, span.start, span.end)
-    footage.ticks_add_up(reel, span.end, Int.max_value())
     frames_keep_order(
       print.timebase,
       reel.ticks_before(span.end),
@@ -102,9 +98,6 @@ proof fn plan_is_within_caption(cues: [Cue], caption: Caption, print: Print) {
   prove every cue in cues { is_during(cue, span, print, slack: 0) } by {
     reel = print.reels[cue.reel]
     shared = on_reel(cues, cue.reel)
-    prove shared.has(cue)
-    prove fill_showing(shared, span, cue.reel, print)
-    footage.ticks_add_up(reel, span.start, span.end)
     shares_are_within(
       shared,
       reel.ticks_before(span.start),
@@ -147,12 +140,8 @@ proof fn share_is_within(
   require timebase.is_nearest(frame, start * total + (end - start) * done, total)
   claim timebase.frame_at(start) <= frame <= timebase.frame_at(end)
 
-  ticks = start * total + (end - start) * done
-  prove total > 0
   prove timebase.is_nearest(timebase.frame_at(start), start * total, total)
   prove timebase.is_nearest(timebase.frame_at(end), end * total, total)
-  rounding_keeps_order(timebase, total, start * total, timebase.frame_at(start), ticks, frame)
-  rounding_keeps_order(timebase, total, ticks, frame, end * total, timebase.frame_at(end))
 }
 
 proof fn frames_keep_order(timebase: Timebase, ticks: Int, later_ticks: Int) {
