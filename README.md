@@ -39,20 +39,32 @@ The captions are a SubRip file in UTF-8, timed to a complete copy of the film. T
 The exit code is 0 if the files were saved, whatever the report says. It's 1 if the check through the old reader failed, 2 for bad input, and 3 if the output couldn't be written.
 
 ## What's proved
-These are about the cues as they're worked out, before they're turned into bytes.
-- Two cues are never on the screen at once, and each lies inside its reel's count of frames.
-- The cues have every caption's words, once and in order, except for captions that have no footage on the print. Each of those is listed as missing. Wrapping a cue into lines keeps its words too.
-- A reel lacks just the footage in the gaps that it's given. Reading the gaps and the captions from their files is only tested.
-- Rounding gives the frame nearest to the exact time. Working out each cue's exact time is only tested.
-- Every cue that's too brief is listed, and no other is called too brief. Counting its characters and printing the list are only tested.
-- Nothing is saved until the check through the old reader has passed.
+The proofs start from the captions and the inspection report once they've been parsed. They say what a run saves if it finishes, and not that every run does.
+
+**The print**
+- It has the report's two rates, and each reel has just the frames that the report gives it, less those reported missing.
+
+**Times** (src/plans.stet says what they should be)
+- Each cue starts and ends on the frames nearest to its exact times, so error can't accumulate. Those times come from its caption's own, the two rates, and the footage that its reel still has. The cues of a split caption share its time on each reel by their characters.
+- The one exception is a cue that rounds to no frames. It's shown for one, or joins the cue that has that frame, whose times don't change. Two cues that each have frames are never joined.
+- A cue is only put on a reel that has some of its caption's footage. Which words go on each side of a reel change, or of any other break, is only tested.
+- Two cues are never on the screen at once, and each lies inside its reel's count of frames. That count is the nearest to the reel's exact length, and at least one if it has any footage.
+
+**Words and the report**
+- The cues have every caption's words, once and in order, except for captions that have no footage on the print.
+- Just those captions are listed as missing, and just the ones that have only part of their footage as shortened.
+- Every cue that's too brief is listed, and no other is called too brief. Counting its characters, and turning the list into the text of the report, are only tested.
+
+**What's saved**
+- There's a cue file for each reel. The old reader was given that file's very bytes, and found in them the reel's number and length, and its cues' times and words.
+- Those files, and the report on those same captions and cues, are all that's handed over to be written, and a save that succeeds leaves none out. The proof stops at `add_file` in src/main.stet, whose one line passes a file to the library.
 
 ## What's checked on every run
-The old reader has to accept each file, and find exactly the times and lines that were meant. The words that it finds, across all the reels, have to be those of the captions that have footage, in order.
+The old reader has to accept each file, and find exactly the times and lines that were meant. The words that it finds, across all the reels, have to be those of the captions that have footage, in order. So it's this check, and not a proof of the encoding, that keeps wrong bytes from being saved.
 
 ## What's only tested
-- Cues that need no adjustment have the old writer's bytes, in generated films and a two-hour feature.
-- Error doesn't accumulate. In a film of 100 hours and 300 damaged reels, each time is compared with one that's worked out in exact fractions and rounded once.
-- Breaks are sensible, and cues fit the screen.
-- The folder appears whole or not at all, despite a crash, a failing disk or a second run.
+- Cues that need no adjustment have the old writer's bytes. That's tried on generated texts, untidy SubRip files, overlaps around a frame's edge, and long films. NOTES.md has two mistakes that the old writer let through, and the command refuses.
+- Reading the two input files, and the options. Generated films, at many rates and with many gaps, go from text to the old reader, and each time is compared with an exact model's. So is each time in a film of 100 hours and 300 damaged reels.
+- Breaks are sensible, and cues fit the screen or are listed as too large.
+- The files have the right names, and reach the disk. The folder appears whole or not at all, despite a crash, a failing disk or a second run.
 - The old writer and reader themselves.
