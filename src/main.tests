@@ -5,6 +5,7 @@ import server/scenarios {
 }
 import ./cue_file { CueFile }
 import ./old_reader { OldReader }
+import ./samples { block }
 
 const example_captions: [u8] = embed "../example/harbour.srt"
 const example_print: [u8] = embed "../example/print.json"
@@ -60,6 +61,30 @@ test "the screen's width and the reading speed can be chosen" with scenarios {
     expect not run_command("c.srt p.json out --columns 70 --reading-speed 30").stdout
       .contains("brief")
     expect read_file("out/reel-01.cue") is some(file) and file.contains("CUE 000240 000479 ")
+  })
+}
+
+// The print is complete, and at the old writer's speed.
+const two_short_reels = `{"title": "T", "caption_fps": 24, "projection_fps": 24, "reels": [{"frames": 240}, {"frames": 240}]}`
+
+test "a caption that's too brief to have a frame of its own is reported" with scenarios {
+  with_tool(() => {
+    write_file("p.json", two_short_reels)
+    write_file(
+      "c.srt",
+      [
+        block(1, 980, 1020, "Look."),
+        block(2, 1020, 4000, "Where?"),
+        block(3, 5000, 9990, "Who did it?"),
+        block(3, 9990, 10_000, "He did."),
+      ].join(""),
+    )
+
+    expect run_command("c.srt p.json out").stdout == """
+      joined: caption 1+2, reel 1, frame 24: Look. Where?
+      joined: caption 3, reel 1, frame 120: Who did it? He did.
+
+      """
   })
 }
 
