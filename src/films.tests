@@ -4,10 +4,18 @@ import ./captions
 import ./layout { Columns }
 import ./old_reader { OldReader }
 import ./old_writer { OldWriter }
-import ./prints
+import ./prints { Print }
 import ./read_back
+import ./report
 import ./retiming
 import ./samples { Tokens, block, text_of }
+
+fn print_of(reels: [Text], projection_fps: Str) -> Print {
+  prints.parse("""
+    \{"title": "T", "caption_fps": 24, "projection_fps": "{projection_fps}",
+     "reels": [{reels.join(",")}]}
+    """)
+}
 
 fn written(
   subrip: Str,
@@ -15,10 +23,7 @@ fn written(
   projection_fps: Str = "24",
   columns: Columns = 42,
 ) -> List<List<u8>> {
-  print = prints.parse("""
-    \{"title": "T", "caption_fps": 24, "projection_fps": "{projection_fps}",
-     "reels": [{reels.join(",")}]}
-    """)
+  print = print_of(reels, projection_fps)
   translation = captions.parse(subrip)
   schedule = retiming.retime(translation, print, columns)
   read_back.checked_files(schedule, translation, print, columns)
@@ -230,4 +235,32 @@ test "on any print, cues stay apart and in their reels, and keep every word that
   }
 
   expect shown.words().list() == kept.words().list()
+}
+
+// Translators' numbers can repeat, so the test below tells captions apart by their words.
+data Flash { number: Few, pause: Few, extra: Few, is_long: Bool, ends_reel: Bool }
+
+test "every caption has a cue to itself for long enough to read, or is in the report" (
+  drafts: List<Flash>,
+  speed: Speed,
+) {
+  var subrip = "", lengths = List<Int>(), time = 0
+  for index, draft in drafts {
+    start = time + draft.pause
+    time = start + if draft.is_long { 3000 } else { 1 + 10 * draft.extra }
+    subrip.add(block(draft.number, start, time, "[{index}]"))
+    frames = (time * 24).ceil_div(1000) - lengths.sum()
+    if draft.ends_reel and frames > 0 { lengths.push(frames) }
+  }
+
+  reels = (lengths + [time + 1]).map(complete_reel)
+  schedule = retiming.retime(captions.parse(subrip), print_of(reels, speed.fps), 42)
+  listed = report.on_reading(schedule.cues, 42, 17).map(finding => finding.line()).join("\n")
+  records =
+    written(subrip, reels, speed.fps).flat_map(contents => OldReader.read_reel(contents).records)
+  for index in 0..drafts.size {
+    word = "[{index}]"
+    is_readable = records.any(record => record.lines == [word] and record.last - record.first >= 19)
+    expect listed.contains(word) == not is_readable
+  }
 }
