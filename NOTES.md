@@ -13,7 +13,7 @@
 4. Each time is rounded once, so the last cue of a film is as accurate as the first.
 5. A cue that needs no adjustment has the bytes that the old writer gave it.
 6. Nothing is saved unless the old reader reads it back with the right times and text.
-7. Every cue that's too brief to read is reported.
+7. Every cue that's too brief to read is reported, and so is every caption that's too brief to have a cue.
 
 ## Other rules
 - Captions that overlap, are out of order or don't end after they start are refused, with the line. Which should give way is the translator's choice.
@@ -21,7 +21,7 @@
 - A caption that starts after the last reel ends is refused, since nobody reported its footage missing.
 - As in the old writer, `<b>`, `<i>` and `<u>` tags are dropped in one pass, spare spaces are dropped, and a caption with no words is skipped. A line may end with LF, CR LF or CR. Control characters other than tabs are refused.
 - A time that's exactly between two frames goes to the later one.
-- A cue that rounds to no frames is shown for one. If another cue needs that frame, the two become one cue, and so both count as adjusted.
+- A cue that rounds to no frames is shown for one. If another cue needs that frame, the two become one cue, which is reported as joined, and both count as adjusted.
 - The translator's lines are kept if there are at most two and they fit. Otherwise each speaker starts a line, and breaks go by preference after a sentence, a clause or one of the translator's lines.
 - A word is whatever lies between spaces, and is never broken. So a long line in a script with no spaces is reported as too large.
 - The cues of a split caption share its time in proportion to their characters.

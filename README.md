@@ -33,6 +33,7 @@ The captions are a SubRip file in UTF-8, timed to a complete copy of the film. T
 |-|-|
 | missing | All of a caption's footage is missing, so it's left out. |
 | shortened | Some of its footage is missing, or it runs past the last reel. It keeps all of its words. |
+| joined | A caption, or part of one, is too brief to have a frame of its own, so it's shown with its neighbor. |
 | too brief | A cue is too fast for the reading speed, or lasts less than 20 frames. |
 | too large | A cue couldn't be made to fit two lines of the screen. |
 
@@ -53,7 +54,7 @@ The proofs start from the captions and the inspection report once they've been p
 **Words and the report**
 - The cues have every caption's words, once and in order, except for captions that have no footage on the print.
 - Just those captions are listed as missing, and just the ones that have only part of their footage as shortened.
-- Every cue that's too brief is listed, and no other is called too brief. Counting its characters, and turning the list into the text of the report, are only tested.
+- Every cue that's too brief is listed, and no other is called too brief. Every cue that was joined is listed too. Counting its characters, and turning the list into the text of the report, are only tested.
 
 **What's saved**
 - There's a cue file for each reel. The old reader was given that file's very bytes, and found in them the reel's number and length, and its cues' times and words.

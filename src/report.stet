@@ -16,6 +16,7 @@ const min_frames = 20
 pub type Finding =
   | missing(Caption)
   | shortened(Caption)
+  | joined(Cue)
   | too_brief(Cue, needed: Int)
   | too_large(Cue)
 
@@ -89,8 +90,14 @@ pub fn on_reading(cues: [Cue], columns: Columns, speed: CharactersPerSecond) -> 
     if finding is :too_brief(cue, _) { cues.has(cue) and is_too_brief(cue, speed) }
   }
 
+  // A caption with no frame of its own is too brief, however long the cue that it joined.
+  claim every cue in cues {
+    if cue.is_joined { result.has(:joined(cue)) }
+  }
+
   var findings = List<Finding>()
   for cue in cues {
+    if cue.is_joined { findings.push(:joined(cue)) }
     needed = frames_to_read(cue.words, speed)
     if cue.end - cue.start < needed { findings.push(:too_brief(cue, needed)) }
     if not fits_screen(cue.words, columns) { findings.push(:too_large(cue)) }
@@ -109,6 +116,7 @@ pub fn Finding.line(self) -> Text {
   match self {
     :missing(caption) => "missing: caption {caption.number}: {line_text(caption.words)}"
     :shortened(caption) => "shortened: caption {caption.number}: {line_text(caption.words)}"
+    :joined(cue) => "joined: {locate(cue)}: {line_text(cue.words)}"
     :too_brief(cue, needed) => {
       shortfall = "has {cue.end - cue.start} of the {needed} frames it needs"
       "too brief: {locate(cue)}, {shortfall}: {line_text(cue.words)}"

@@ -1,8 +1,9 @@
 // The film's cues, in the order that they're shown. Frames here are the subtitle machine's.
 import ./captions { Word }
 
-// `reel` counts from 0, and `end` is the first frame after the cue.
-pub data Cue { reel: Size, start: Int, end: Int, words: List<Word> }
+// `reel` counts from 0, and `end` is the first frame after the cue. A joined cue was made from
+// several that needed the same frame.
+pub data Cue { reel: Size, start: Int, end: Int, words: List<Word>, is_joined: Bool = false }
 
 // `sources` has, for each cue, the cues that were added to make it.
 pub type Schedule {
@@ -38,6 +39,7 @@ pub spec fn is_over_before(cue: Cue, later: Cue) -> Bool {
 // A cue is longer than a frame only if one of its sources has frames.
 spec fn Cue.is_made_of(self, sources: [Cue], reel_frames: Int) -> Bool {
   @words == words_in(sources)
+    and (@is_joined or sources.size == 1)
     and every source in sources { @is_in_time_for(source, reel_frames) }
     and any source in sources { source.start < source.end or @end == @start + 1 }
 }
@@ -101,6 +103,7 @@ fn Schedule.add(edit self, cue: Cue) {
     edit joined = @cues[@cues.size - 1]
     joined.end = max(joined.end, end)
     joined.words.extend(cue.words)
+    joined.is_joined = true
     @sources = proof_only(@sources[..@sources.size - 1] + [sources + [cue]])
     prove @cues[@cues.size - 1].is_made_of(sources + [cue], @reel_frames[cue.reel])
   } else {
