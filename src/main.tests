@@ -88,6 +88,25 @@ test "a caption that's too brief to have a frame of its own is reported" with sc
   })
 }
 
+test "a caption whose frames are all missing is left out, though its times were rounded"
+    with scenarios {
+  with_tool(() => {
+    // Frame 200 begins at 8,333.3 ms.
+    write_file("c.srt", block(1, 1000, 8333, "Who did it?") + block(2, 8333, 10_000, "He did."))
+    write_file(
+      "p.json",
+      two_short_reels.replace(
+        `[{"frames": 240}`,
+        `[{"frames": 240, "missing": [{"from": 200, "frames": 40}]}`,
+      ),
+    )
+
+    expect run_command("c.srt p.json out").stdout == "missing: caption 2: He did.\n"
+    expect read_file("out/reel-01.cue") is some(file)
+      and file.contains("CUE 000024 000199 Who did it?*")
+  })
+}
+
 test "a caption can't send commands to the terminal through the report" with scenarios {
   with_tool(() => {
     write_file("c.srt", "3\n00:01:01,000 --> 00:01:03,000\n\u{9b}2J")
