@@ -180,3 +180,45 @@ test "at any rates and with any damage, each time is the exact one, rounded once
     expect_screening(film, translation, is_narrow)
   }
 }
+
+// A subtitle editor times captions to frames, and then has to round those to milliseconds.
+type Rounding = down | nearest | up
+
+fn Film.time_of_frame(self, frame: Int, rounding: Rounding) -> Int {
+  parts = frame * @parts_per_frame()
+  match rounding {
+    :down => parts / @captions.frames
+    :nearest => (2 * parts + @captions.frames) / (2 * @captions.frames)
+    :up => parts.ceil_div(@captions.frames)
+  }
+}
+
+test "a caption that was timed to frames is judged by whether the print has those frames" (
+  reel_drafts: List<ReelDraft>,
+  caption_fps: Fps,
+  rounding: Rounding,
+) {
+  var film = Film { captions: caption_fps, projection: :sound, reels: [] }
+  for draft in reel_drafts { film.add_reel(1 + draft.extra % 8, draft.losses) }
+  film.add_reel(2, [])
+  print = prints.parse(film.inspection())
+  is_present = film.reels.flat_map(reel => reel.is_present)
+
+  for first in 0..=is_present.size {
+    for end in first + 1..=first + 3 {
+      subrip = block(1, film.time_of_frame(first, rounding), film.time_of_frame(end, rounding), "A")
+      parsed = captions.parse(subrip)
+      if first == is_present.size {
+        expect retiming.retime(parsed, print, 42) fails retiming.AfterLastReel { caption: 1 }
+        continue
+      }
+
+      kept = is_present[first..min(end, is_present.size)].count(has_frame => has_frame)
+      expect retiming.retime(parsed, print, 42).cues.size == min(kept, 1)
+
+      fate = if kept == 0 { "missing" } else { "shortened" }
+      expect report.on_footage(parsed, print).map(finding => finding.line()).join("")
+        == if kept == end - first { "" } else { "{fate}: caption 1: A" }
+    }
+  }
+}
