@@ -18,7 +18,8 @@
 ## Other rules
 - Captions that overlap, are out of order or don't end after they start are refused, with the line. Which should give way is the translator's choice.
 - The exception is an overlap whose two times round to the same frame at 24 a second, which the old writer accepted. There the earlier caption ends when the later one starts.
-- A caption that starts after the last reel ends is refused, since nobody reported its footage missing.
+- Less than a millisecond of a caption doesn't count as footage that's kept or lost, since SubRip can't place a frame's edge more exactly.
+- A caption that starts after the last reel ends, or less than a millisecond before, is refused, since nobody reported its footage missing.
 - As in the old writer, `<b>`, `<i>` and `<u>` tags are dropped in one pass, spare spaces are dropped, and a caption with no words is skipped. A line may end with LF, CR LF or CR. Control characters other than tabs are refused.
 - A time that's exactly between two frames goes to the later one.
 - A cue that rounds to no frames is shown for one. If another cue needs that frame, the two become one cue, which is reported as joined, and both count as adjusted.

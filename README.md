@@ -53,7 +53,7 @@ The proofs start from the captions and the inspection report once they've been p
 
 **Words and the report**
 - The cues have every caption's words, once and in order, except for captions that have no footage on the print.
-- Just those captions are listed as missing, and just the ones that have only part of their footage as shortened.
+- Just those captions are listed as missing, and just the ones that have only part of their footage as shortened. Less than a millisecond, kept or lost, doesn't count.
 - Every cue that's too brief is listed, and no other is called too brief. Every cue that was joined is listed too. Counting its characters, and turning the list into the text of the report, are only tested.
 
 **What's saved**

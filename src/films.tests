@@ -218,9 +218,11 @@ test "on any print, cues stay apart and in their reels, and keep every word that
     start = time + draft.pause
     time = start + 1 + draft.extra
     subrip.add(block(number, start, time, text_of(draft.tokens)))
-    if is_present[start * 24 / 1000..(time * 24).ceil_div(1000)].has(true) {
-      kept.add("{text_of(draft.tokens)} ")
-    }
+
+    // Both a frame and a millisecond are a whole number of thirds of a millisecond.
+    var thirds = 0
+    for third in 3 * start..3 * time { thirds += Int(is_present[third / 125]) }
+    if thirds >= 3 { kept.add("{text_of(draft.tokens)} ") }
   }
 
   var shown = ""

@@ -33,6 +33,14 @@ pub spec fn Reel.ticks_before(self, end: Int) -> Int {
   if end <= 0 { 0 } else { @ticks_before(end - 1) + Int(@has(end - 1)) }
 }
 
+// Counts the ticks from `start` to `end` that any of the reels has, one by one.
+pub spec fn ticks_on(reels: [Reel], start: Int, end: Int) -> Int {
+  decreases end - start
+
+  if end <= start { return 0 }
+  ticks_on(reels, start, end - 1) + Int(any reel in reels { reel.has(end - 1) })
+}
+
 // Says that all of a reel's footage comes before all of any later reel's.
 pub spec fn follow_one_another(reels: [Reel]) -> Bool {
   every later in 0..reels.size {

@@ -126,9 +126,11 @@ fn expect_screening(film: Film, translation: [ModelCaption], is_narrow: Bool) {
     subrip.add(block(index, caption.start, caption.end, caption.text))
     texts = words_in([caption.text])
     parts = film.reels.sum(reel => film.parts_of(reel, caption))
-    if parts > 0 { words.append(texts.map(text => (Int(index), text))) }
-    if parts < (caption.end - caption.start) * film.captions.frames {
-      fate = if parts == 0 { "missing" } else { "shortened" }
+    lost_parts = (caption.end - caption.start) * film.captions.frames - parts
+    (whole_ms, lost_ms) = (parts / film.captions.frames, lost_parts / film.captions.frames)
+    if whole_ms > 0 { words.append(texts.map(text => (Int(index), text))) }
+    if whole_ms == 0 or lost_ms > 0 {
+      fate = if whole_ms == 0 { "missing" } else { "shortened" }
       findings.push("{fate}: caption {index}: {texts.join(" ")}")
     }
   }
@@ -174,9 +176,9 @@ test "at any rates and with any damage, each time is the exact one, rounded once
     var film = Film { captions: caption_fps, projection, reels: [] }
     for draft in reel_drafts { film.add_reel(1 + draft.extra, draft.losses) }
 
-    // The last caption starts before the film ends, though it may run past it.
-    last_start = (translation.last()?.start else 0) * caption_fps.frames / film.parts_per_frame()
-    film.add_reel(1 + max(last_start - film.frame_count(), 0), [])
+    // The film lasts for the last caption's first millisecond, though the rest may run past it.
+    needed = ((translation.last()?.start else 0) + 1) * caption_fps.frames
+    film.add_reel(max(needed.ceil_div(film.parts_per_frame()) - film.frame_count(), 1), [])
     expect_screening(film, translation, is_narrow)
   }
 }

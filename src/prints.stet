@@ -34,8 +34,12 @@ pub type Print {
 }
   claim footage.follow_one_another(@reels)
 
-pub spec fn Print.has(self, tick: Int) -> Bool {
-  any reel in @reels { reel.has(tick) }
+// Returns how many of the span's ticks the print still has.
+pub fn Print.ticks_of(self, span: Span) -> Int {
+  claim result == footage.ticks_on(@reels, span.start, span.end)
+
+  proof footage.shares_add_up(@reels, span.start, span.end)
+  @reels.sum(reel => reel.projected_by(span.end) - reel.projected_by(span.start))
 }
 
 spec fn frames_in(reels: [InspectedReel]) -> Int { reels.sum(reel => reel.frames) }

@@ -37,18 +37,18 @@ fn fits_screen(words: [Word], columns: Columns) -> Bool {
     and lines.all(line => unicode.display_width(line_text(line)) <= columns)
 }
 
+// Says that the print lacks less than a millisecond of the caption.
 spec fn has_all_footage(caption: Caption, print: Print) -> Bool {
   span = retiming.footage_of(caption, print)
-  every tick in span.start..span.end { print.has(tick) }
+  lost = span.end - span.start - footage.ticks_on(print.reels, span.start, span.end)
+  lost < print.timebase.captions.frames
 }
 
 fn loses_footage(caption: Caption, print: Print) -> Bool {
   claim result == not has_all_footage(caption, print)
 
   span = retiming.footage_of(caption, print)
-  proof footage.reels_fill_span(print.reels, span.start, span.end)
-  print.reels.sum(reel => reel.projected_by(span.end) - reel.projected_by(span.start))
-    < span.length()
+  not print.timebase.is_negligible(span.length() - print.ticks_of(span))
 }
 
 pub fn on_footage(captions: [Caption], print: Print) -> List<Finding> {

@@ -20,17 +20,16 @@ pub fn footage_of(caption: Caption, print: Print) -> Span {
   }
 }
 
+// Says that the print has at least a millisecond of the caption.
 pub spec fn has_some_footage(caption: Caption, print: Print) -> Bool {
   span = footage_of(caption, print)
-  any tick in span.start..span.end { print.has(tick) }
+  footage.ticks_on(print.reels, span.start, span.end) >= print.timebase.captions.frames
 }
 
 pub fn is_missing(caption: Caption, print: Print) -> Bool {
-  // A caption is missing just when the print lacks every instant of it.
   claim result == not has_some_footage(caption, print)
 
-  span = footage_of(caption, print)
-  not print.reels.any(reel => reel.shows(span))
+  print.timebase.is_negligible(print.ticks_of(footage_of(caption, print)))
 }
 
 spec fn Showing.is_of(self, span: Span, print: Print) -> Bool {
@@ -124,10 +123,11 @@ fn Showing.cues(self, words: [Word], timebase: Timebase, columns: Columns) -> Li
 fn plan_cues(caption: Caption, print: Print, columns: Columns) -> List<Cue> {
   claim is_plan_of(result, caption, print)
 
-  span = footage_of(caption, print)
-  showings = showings_of(span, print)
-  if showings.is_empty() { return [] }
+  if is_missing(caption, print) { return [] }
 
+  span = footage_of(caption, print)
+  proof footage.shares_add_up(print.reels, span.start, span.end)
+  showings = showings_of(span, print)
   var cues = List<Cue>()
   shares = layout.divide(caption.words, showings.map(showing => showing.end - showing.start))
   for at, words in shares {
@@ -174,7 +174,10 @@ pub fn retime(captions: [Caption], print: Print, columns: Columns) -> Schedule {
     result.words() == captions.flat_map(caption => words_to_show(caption, print))
   }
 
-  claim fails == any caption in captions { footage_of(caption, print).start >= print.end }
+  // A caption is refused just when the film ends before its first millisecond does.
+  claim fails == any caption in captions {
+    (caption.start + 1) * print.timebase.captions.frames > print.end
+  }
 
   var schedule = Schedule(print.reels.map(reel => frames_in(reel, print.timebase)))
   spec var planned: List<List<Cue>> = []
@@ -183,7 +186,7 @@ pub fn retime(captions: [Caption], print: Print, columns: Columns) -> Schedule {
     invariant plans.are_plans_of(planned, captions[..at], print)
     invariant schedule.added() == planned.flat_map(cues => cues)
 
-    if footage_of(caption, print).start >= print.end {
+    if print.timebase.is_negligible(print.end - footage_of(caption, print).start) {
       fail AfterLastReel { caption: caption.number }
     }
 

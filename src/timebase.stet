@@ -38,6 +38,10 @@ pub data Timebase { captions: Rate, projection: Rate }
 
 pub spec fn Timebase.ticks_per_frame(self) -> Int { 1000 * @captions.seconds }
 
+// SubRip's times are whole milliseconds, which most frames don't begin on. So less film than that
+// may only be the rounding of a caption that was timed to a frame's edge.
+pub fn Timebase.is_negligible(self, ticks: Int) -> Bool { ticks < @ticks_of_time(1) }
+
 pub fn Timebase.ticks_of_time(self, time: Milliseconds) -> Int {
   // As frames of film, this is exactly the time in seconds multiplied by the captions' rate.
   claim result * 1000 * @captions.seconds == time * @captions.frames * @ticks_per_frame()

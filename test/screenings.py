@@ -80,7 +80,8 @@ class Screenings(unittest.TestCase):
         report = set((folder / "report.txt").read_text().splitlines())
         for number, (start, end, text) in enumerate(captions, 1):
             first, last = (ms * caption_fps / 1000 % length for ms in (start, end))
-            is_missing = gap_start <= first < last <= gap_start + gap_length
+            lost = min(last, gap_start + gap_length) - max(first, gap_start)
+            is_missing = first < last and last - first - lost < caption_fps / 1000
             self.assertEqual(f"missing: caption {number}: {text}" in report, is_missing)
             if is_missing:
                 continue

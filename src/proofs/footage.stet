@@ -45,16 +45,16 @@ proof fn tick_is_on_one_reel(reels: [Reel], start: Int, tick: Int) {
   if reels.size > 0 { tick_is_on_one_reel(reels[..reels.size - 1], start, tick) }
 }
 
-// The reels' shares of a span add up to its length just when they have all of it.
-pub proof fn reels_fill_span(reels: [Reel], start: Int, end: Int) {
+// No tick is on two reels, so adding up their shares of a span counts each tick once.
+pub proof fn shares_add_up(reels: [Reel], start: Int, end: Int) {
   require follow_one_another(reels), 0 <= start <= end
-  claim ticks_between(reels, start, end) <= end - start
-  claim (ticks_between(reels, start, end) == end - start) == every tick in start..end {
+  claim ticks_between(reels, start, end) == ticks_on(reels, start, end)
+  claim (ticks_on(reels, start, end) > 0) == any tick in start..end {
     any reel in reels { reel.has(tick) }
   }
 
   if start < end {
-    reels_fill_span(reels, start, end - 1)
+    shares_add_up(reels, start, end - 1)
     tick_is_on_one_reel(reels, start, end - 1)
   }
 }
