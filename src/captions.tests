@@ -71,3 +71,17 @@ test "damaged captions are read or refused, with no panic or hang" (position: u1
     _ = parse(input.utf8_lossy()) catch InvalidLine(_) {}
   })
 }
+
+test "a missing blank line is noticed when the next caption's times are mistyped too" {
+  times = each(
+    "00:00:09,50 --> 00:00:12,000",
+    "00:00:09 --> 00:00:12",
+    "00:00:09,500 -> 00:00:12,000",
+    "00:00:09,500 --> 00:00:12,000 X1:10 X2:20 Y1:1 Y2:3",
+  )
+
+  expect parse("1\n00:00:01,000 --> 00:00:09,000\nHello\n2\n{times}\nBye") fails InvalidLine {
+    line: 5,
+    problem: :no_blank_line,
+  }
+}
