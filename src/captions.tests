@@ -85,3 +85,14 @@ test "a missing blank line is noticed when the next caption's times are mistyped
     problem: :no_blank_line,
   }
 }
+
+test "no slip of one key in a caption's times turns them into the words of the one above" {
+  times = "00:00:09,500 --> 00:00:12,000"
+  at = each(0..=times.size)
+  typed = each("", "0", ":", ",", " ", "-", ">", "x", "–")
+  slipped = times[..at] + typed + times[min(at + each(0, 1), times.size)..]
+  expect parse("1\n00:00:01,000 --> 00:00:09,000\nHello\n2\n{slipped}\nBye") fails InvalidLine {
+    line: 5,
+    problem: :no_blank_line,
+  }
+}

@@ -125,6 +125,19 @@ test "two mistakes that the old writer let through are refused" {
   expect captions.parse(run_on) fails captions.InvalidLine { line: 5, problem: :no_blank_line }
 }
 
+test "words that only resemble a caption's number and times have the old writer's bytes" {
+  text = each(
+    "1945\nBerlin --> Paris",
+    "1945\n08:15 --> 09:00",
+    "1945\n08:15:00 - 09:00:00",
+    "1\n1:23:45.678",
+    "Ferry\n08:15:00 --> 09:00:00",
+    "08:15:00 --> dawn",
+  )
+
+  expect_old_bytes(block(1, 0, 1000, text), [24])
+}
+
 // A line is built from the inside out, so that dropping one tag often leaves another behind.
 table Wrapping   | before: Str | after: Str {
   italics        | "<i>"       | "</i>"
