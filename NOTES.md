@@ -21,6 +21,7 @@
 - Less than a millisecond of a caption doesn't count as footage that's kept or lost, since SubRip can't place a frame's edge more exactly.
 - A caption that starts after the last reel ends, or less than a millisecond before, is refused, since nobody reported its footage missing.
 - As in the old writer, `<b>`, `<i>` and `<u>` tags are dropped in one pass, spare spaces are dropped, and a caption with no words is skipped. A line may end with LF, CR LF or CR. Control characters other than tabs are refused.
+- Among a caption's words, a line of times is taken for a missing blank line. So is one that's nearly right, if it's below a number.
 - A time that's exactly between two frames goes to the later one.
 - A cue that rounds to no frames is shown for one. If another cue needs that frame, the two become one cue, which is reported as joined, and both count as adjusted.
 - The translator's lines are kept if there are at most two and they fit. Otherwise each speaker starts a line, and breaks go by preference after a sentence, a clause or one of the translator's lines.

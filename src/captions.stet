@@ -46,6 +46,20 @@ fn parse_times(line: Str) -> (Milliseconds, Milliseconds)? {
   (try parse_time(start), try parse_time(try end))
 }
 
+// A slip in a caption's times leaves either the arrow and one of them, or both of them exactly.
+fn resembles_times(line: Str) -> Bool {
+  figures = unicode.split_where(line, character => character is not '0'..='9' | ':' | ',' | '.')
+  (line.contains("-->") and figures.any(figure => figure.count(":") >= 2))
+    or figures.count(figure => parse_time(figure) is not none) >= 2
+}
+
+fn parse_number(line: Str) -> Int? { line.trim().to_int() }
+
+// Mistyped times could be a caption's words, so they only count below a number.
+fn is_next_captions_times(line: Str, above: Str) -> Bool {
+  parse_times(line) is not none or (parse_number(above) is not none and resembles_times(line))
+}
+
 const style_tags: List<Text> = ["b", "/b", "i", "/i", "u", "/u"]
 
 // The subtitle machine has one typeface, so the old writer dropped these too. Like it, this makes a
@@ -67,7 +81,10 @@ fn without_styles(line: Str) -> Text {
 fn parse_words(lines: [Str], from: Size, to: Size, caption: Int) -> List<Word> {
   var words = List<Word>()
   for index in from..to {
-    if parse_times(lines[index]) is not none { fail invalid(index, :no_blank_line) }
+    if is_next_captions_times(lines[index], lines[index - 1]) {
+      fail invalid(index, :no_blank_line)
+    }
+
     line = without_styles(lines[index]).replace("\t", " ")
     if not cue_file.can_hold(line) { fail invalid(index, :control_character) }
 
@@ -82,7 +99,7 @@ fn parse_words(lines: [Str], from: Size, to: Size, caption: Int) -> List<Word> {
 
 // Reads the block in lines[from..to]. Returns none if it has no words, and so nothing to show.
 fn parse_block(lines: [Str], from: Size, to: Size) -> Caption? {
-  number = lines[from].trim().to_int() else fail invalid(from, :no_number)
+  number = parse_number(lines[from]) else fail invalid(from, :no_number)
   times = lines.get(from + 1) else fail invalid(from + 1, :no_times)
   (start, end) = parse_times(times) else fail invalid(from + 1, :no_times)
   words = parse_words(lines, from + 2, to, number)
