@@ -38,6 +38,17 @@ test "two speakers never share a line" {
   expect laid_out("- Who's there?\n- Me.\n- Come in.") == ["- Who's there?", "- Me.|- Come in."]
 }
 
+test "speakers are kept apart behind a direction mark, or with another kind of dash" {
+  dash = each("\u{202b}-", "―")
+  expect laid_out("{dash} Who's there?\n{dash} Me.\n{dash} Come in.")
+    == ["{dash} Who's there?", "{dash} Me.|{dash} Come in."]
+}
+
+test "a line is wrapped after a sentence in German quotes" {
+  expect laid_out("Er sagte: „Die Boote kommen heute spät.“ Dann ging er fort.")
+    == ["Er sagte: „Die Boote kommen heute spät.“|Dann ging er fort."]
+}
+
 test "a word wider than the screen has a line to itself" {
   expect laid_out("an unpronounceable name", columns: 8).join("|") == "an|unpronounceable|name"
 }
