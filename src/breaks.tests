@@ -12,3 +12,37 @@ expect break_in("gone\nand") == :translators_line
 expect break_in(each("gone and", "gone -")) == :plain
 expect break_in("the boat") == :after_short_word
 expect break_in(each("Dr. Aalto", "J. Aalto", "quoi ?", "« Non", "non »", "- No")) == :inseparable
+
+// These are the direction marks, embeddings and isolates, and a zero-width and a no-break space.
+const unseen_marks = "\u{200e}\u{200f}\u{61c}\u{202a}\u{202b}\u{202c}\u{2067}\u{2069}\u{200b}\u{a0}"
+
+test "a mark that can't be seen at the edge of a word never changes a break" {
+  mark = each(unseen_marks.char_list())
+  for text in ["gone.", "gone?”", "gone,", "gone", "the", "Dr.", "J.", "«", "-"] {
+    for gap in [" ", "\n"] {
+      for next in ["and", "-No", "-", "?", "»"] {
+        expect break_in("{mark}{text}{mark}{gap}{mark}{next}{mark}") == break_in(text + gap + next)
+      }
+    }
+  }
+}
+
+// Returns each character that Unicode puts in one of these categories.
+fn characters_in(categories: [unicode.Category]) -> List<Char> {
+  List
+    .filled_by(0x2_0000, code => u32(code))
+    .filter_map(code => Char.of(code))
+    .filter(character => categories.has(unicode.category(character)))
+}
+
+test "any dash at the start of a line is a new speaker" {
+  for dash in characters_in([:dash_punctuation]) {
+    expect break_in("here\n{dash}No") == :new_speaker
+  }
+}
+
+test "a sentence can end inside any language's quotes or brackets" {
+  for mark in characters_in([:initial_punctuation, :final_punctuation, :close_punctuation]) {
+    expect break_in("gone.{mark} She") == :sentence
+  }
+}
