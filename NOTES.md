@@ -25,6 +25,7 @@
 - A time that's exactly between two frames goes to the later one.
 - A cue that rounds to no frames is shown for one. If another cue needs that frame, the two become one cue, which is reported as joined, and both count as adjusted.
 - The translator's lines are kept if there are at most two and they fit. Otherwise each speaker starts a line, and breaks go by preference after a sentence, a clause or one of the translator's lines.
+- A new speaker is a translator's line whose first word starts with any kind of dash. Marks that can't be seen, such as those for right-to-left text, are kept, but don't hide a word's punctuation.
 - A word is whatever lies between spaces, and is never broken. So a long line in a script with no spaces is reported as too large.
 - The cues of a split caption share its time in proportion to their characters.
 - At a reel change, the words are shared in proportion to the time on each side, at a nearby break. A short caption, or one with little time on one side, may go whole to one reel.

@@ -6,7 +6,7 @@ fn break_in(pair: Str) -> Break {
 }
 
 expect break_in(each("here\n-No", "here?\n–")) == :new_speaker
-expect break_in(each("gone. She", "gone?” She", "? Non")) == :sentence
+expect break_in(each("gone. She", "gone?” She", "? Non", "non\u{a0}!\u{a0}» Elle")) == :sentence
 expect break_in(each("gone, and", "(gone;) and")) == :clause
 expect break_in("gone\nand") == :translators_line
 expect break_in(each("gone and", "gone -")) == :plain
