@@ -79,20 +79,26 @@ pub fn on_footage(captions: [Caption], print: Print) -> List<Finding> {
 }
 
 pub fn on_reading(cues: [Cue], columns: Columns, speed: CharactersPerSecond) -> List<Finding> {
-  // Every cue that's too brief to read is reported, and no other cue is called too brief.
+  // Every cue that's too brief to read is reported.
   claim every cue in cues {
     if is_too_brief(cue, speed) {
       any finding in result { finding is :too_brief(found, _) and found == cue }
     }
   }
 
-  claim every finding in result {
-    if finding is :too_brief(cue, _) { cues.has(cue) and is_too_brief(cue, speed) }
-  }
-
   // A caption with no frame of its own is too brief, however long the cue that it joined.
   claim every cue in cues {
     if cue.is_joined { result.has(:joined(cue)) }
+  }
+
+  // No other cue is called too brief, and only `on_footage` says what's missing or shortened.
+  claim every finding in result {
+    match finding {
+      :missing(_) | :shortened(_) => false
+      :joined(cue) => cues.has(cue) and cue.is_joined
+      :too_brief(cue, _) => cues.has(cue) and is_too_brief(cue, speed)
+      :too_large(cue) => cues.has(cue)
+    }
   }
 
   var findings = List<Finding>()
