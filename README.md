@@ -13,7 +13,7 @@ Building needs Python 3.11 or later and a C compiler. Keep the folder out/cuewri
     shortened: caption 4: - Did you hear that? - Only the wind.
     too brief: caption 4, reel 1, frame 1800, has 30 of the 53 frames it needs: - Did you hear that? - Only the wind.
 
-That creates out/harbour, with reel-01.cue, reel-02.cue and the report in report.txt. The folder has to be new or empty. `--columns` sets the widest line (42), and `--reading-speed` the characters that can be read in a second (17).
+That creates out/harbour, with reel-01.cue, reel-02.cue and the report in report.txt. The folder has to be new, or an empty one, which is replaced. It can't be a link or `.`, and the folder above it has to exist. `--columns` sets the widest line (42), and `--reading-speed` the characters that can be read in a second (17).
 
 The captions are a SubRip file in UTF-8, timed to a complete copy of the film. The second file is the print's inspection report:
 
@@ -37,7 +37,7 @@ The captions are a SubRip file in UTF-8, timed to a complete copy of the film. T
 | too brief | A cue is too fast for the reading speed, or lasts less than 20 frames. |
 | too large | A cue couldn't be made to fit two lines of the screen. |
 
-The exit code is 0 if the files were saved, whatever the report says. It's 1 if the check through the old reader failed, 2 for bad input, and 3 if the output couldn't be written.
+The exit code is 0 if the files were saved, whatever the report says. It's 1 if the check through the old reader failed, 2 for bad input, and 3 if the files couldn't be saved, or were saved but the report couldn't be printed.
 
 ## What's proved
 The proofs start from the captions and the inspection report once they've been parsed. They say what a run saves if it finishes, and not that every run does.
@@ -66,6 +66,6 @@ The old reader has to accept each file, and find exactly the times and lines tha
 ## What's only tested
 - Cues that need no adjustment have the old writer's bytes. That's tried on generated texts, untidy SubRip files, overlaps around a frame's edge, and long films. NOTES.md has two mistakes that the old writer let through, and the command refuses.
 - Reading the two input files, and the options. Generated films, at many rates and with many gaps, go from text to the old reader, and each time is compared with an exact model's. So is each time in a film of 100 hours and 300 damaged reels.
-- Breaks are sensible, and cues fit the screen or are listed as too large.
+- Breaks are sensible, and cues fit the screen or are listed as too large. A cue that's too large is still saved.
 - The files have the right names, and reach the disk. The folder appears whole or not at all, despite a crash, a failing disk or a second run.
 - The old writer and reader themselves.
