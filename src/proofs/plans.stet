@@ -140,6 +140,7 @@ proof fn share_is_within(
   require timebase.is_nearest(frame, start * total + (end - start) * done, total)
   claim timebase.frame_at(start) <= frame <= timebase.frame_at(end)
 
+  // Both ends round the same way once they have the share's divisor, so all three can be compared.
   prove timebase.is_nearest(timebase.frame_at(start), start * total, total)
   prove timebase.is_nearest(timebase.frame_at(end), end * total, total)
 }
