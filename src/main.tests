@@ -107,6 +107,45 @@ test "a caption whose frames are all missing is left out, though its times were 
   })
 }
 
+// Runs the command on a print at the old writer's speed, and returns the report that it saved.
+fn report_on(subrip: Str, reels: Str = `{"frames": 240}`) -> Text {
+  write_file("c.srt", subrip)
+  write_file(
+    "p.json",
+    `{"title": "T", "caption_fps": 24, "projection_fps": 24, "reels": [` + reels + "]}",
+  )
+
+  result = run_command("c.srt p.json out")
+  expect result.exit_code == 0 and read_file("out/report.txt") == result.stdout
+  result.stdout
+}
+
+// Returns the cues that were saved for the first reel, without their checksums.
+fn first_reels_cues() -> List<Text> {
+  file = read_file("out/reel-01.cue") else panic("nothing was saved")
+  file.lines().filter(line => line.starts_with("CUE ")).map(line => copy line.cut_last('*').0)
+}
+
+test "formatting codes aren't projected, and don't hide a speaker's dash" with scenarios {
+  with_tool(() => {
+    text = `{\an8}<font color="#ffff00">- Who is there?</font>` + "\n<I>- Only me.</I>"
+    expect report_on(block(1, 1000, 2000, text))
+      == "too brief: caption 1, reel 1, frame 24, has 24 of the 37 frames it needs: - Who is there? - Only me.\n"
+    expect first_reels_cues() == ["CUE 000024 000047 - Who is there?|- Only me."]
+  })
+}
+
+test "a caption with nothing but codes is skipped, and what only resembles one is shown"
+    with scenarios {
+  with_tool(() => {
+    text = `<fontaine> {sic} 2 < 3 {\an8`
+    subrip =
+      block(1, 0, 500, `{\pos(10,20)}<FONT face="Arial"></FONT>`) + block(2, 1000, 2000, text)
+    expect report_on(subrip)
+      == "too brief: caption 2, reel 1, frame 24, has 24 of the 40 frames it needs: {text}\n"
+  })
+}
+
 test "a caption can't send commands to the terminal through the report" with scenarios {
   with_tool(() => {
     write_file("c.srt", "3\n00:01:01,000 --> 00:01:03,000\n\u{9b}2J")
