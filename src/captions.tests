@@ -1,4 +1,5 @@
 import tasks
+import ./samples { block }
 
 const sample =
   "\u{feff}7\r\n00:00:01,000 --> 01:02:03.004\r\n<i>Été  là</i>\r\nfin\u{a0}!\r\n \r\n\r\n"
@@ -95,4 +96,47 @@ test "no slip of one key in a caption's times turns them into the words of the o
     line: 5,
     problem: :no_blank_line,
   }
+}
+
+// Lines are built from these, so that codes are often nested, left open or nearly right.
+const scraps: List<Text> = ["<b>", "</B>", "<I>", "</i>", "<U>", "</u>", "<Font>", "</fONT>"]
+  + ["<font ", "<FONT ", `{\`, ">", "}"]
+  + ["</font ", "<font", "<i ", "<s>", "<İ>", `{`, "<", `\`, "i>", " ", "\t", "é"]
+
+fn is_code(text: Str) -> Bool {
+  upper = text.upper_ascii()
+  ["B", "I", "U", "FONT"].any(name => upper == "<{name}>" or upper == "</{name}>")
+    or (upper.starts_with("<FONT ") and upper.ends_with(">"))
+    or (upper.starts_with(`{\`) and upper.ends_with("}"))
+}
+
+// Takes the shortest code off the front, or else keeps a character.
+fn projected(line: Str) -> Text {
+  if line.is_empty() { return "" }
+  for size in 1..=line.size {
+    if line.slice(0, size) is some(front) and is_code(front) { return projected(line[size..]) }
+  }
+
+  first = line.first_chars(1)
+  first + projected(line[first.size..])
+}
+
+fn expect_only_codes_dropped(lines: [Text]) {
+  words = parse(block(1, 0, 1000, lines.join("\n"))).flat_map(caption => caption.words)
+  expect words.map(word => word.text + if word.ends_line { "\n" } else { " " }).join("")
+    == lines.map(line => projected(line).words().list().join(" ") + "\n").join("")
+}
+
+test "any three scraps lose their codes, and nothing else" {
+  for first in scraps {
+    for second in scraps {
+      for third in scraps { expect_only_codes_dropped(["{first}{second}{third}x"]) }
+    }
+  }
+}
+
+test "any caption loses the codes on each of its lines, and nothing else" (lines: List<List<u8>>) {
+  expect_only_codes_dropped(
+    lines.map(picks => "x" + picks.map(pick => scraps[Int(pick) % scraps.size]).join(""))
+  )
 }
