@@ -8,7 +8,6 @@
 - A caption that keeps only a few milliseconds of footage may be joined to its neighbor. Its words then show for all of the neighbor's time, which at the end of a reel is seconds early, and the cue can have four lines. All of that is reported. Should a caption with less than a frame, or some longer time, be left out as missing?
 - Breaks don't take account of time. So "No." before a long sentence can get 8 frames of a 7-second caption, and be reported as too brief. Should a short part borrow time from the rest, or the break move?
 - Chinese, Japanese and Thai lines aren't broken, even after 。 or at a wide space, and get a space between them when they're wrapped again. Should they be broken at punctuation, and joined with no space?
-- As with the old writer, `<font …>`, `<I>` and `{\an8}` are projected as text, with no warning, and one at the start of a line hides a speaker's dash. Should they be dropped, though that changes the old bytes, or reported?
 - A captions file that's empty, or cut short in or after a caption's words, is taken as whole. Should a reel with footage and no cues be reported?
 
 ## Rules that must always hold
@@ -25,7 +24,9 @@
 - The exception is an overlap whose two times round to the same frame at 24 a second, which the old writer accepted. There the earlier caption ends when the later one starts.
 - Less than a millisecond of a caption doesn't count as footage that's kept or lost, since SubRip can't place a frame's edge more exactly.
 - A caption that starts after the last reel ends, or less than a millisecond before, is refused, since nobody reported its footage missing.
-- As in the old writer, `<b>`, `<i>` and `<u>` tags are dropped in one pass, spare spaces are dropped, and a caption with no words is skipped. A line may end with LF, CR LF or CR. Control characters below a space are refused, apart from tabs.
+- Formatting codes are dropped in one pass, whatever their letters' case: `<b>`, `<i>`, `<u>`, `<font>` and their closing tags, `<font` and a space up to the next `>` on that line, and `{\` up to the next `}` on that line. Anything else is text, as is a code that's never closed.
+- Dropping a code isn't reported. It's an adjustment, so a cue that loses one that the old writer kept needn't have the old bytes.
+- As in the old writer, spare spaces are dropped, and a caption with no words is skipped. A line may end with LF, CR LF or CR. Outside a code, control characters below a space are refused, apart from tabs.
 - Among a caption's words, a line of times is taken for a missing blank line. So is one that's nearly right, if it's below a number.
 - A time that's exactly between two frames goes to the later one.
 - A cue that rounds to no frames is shown for one. If another cue needs that frame, the two become one cue, which is reported as joined, and both count as adjusted.

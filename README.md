@@ -15,7 +15,7 @@ Building needs Python 3.11 or later and a C compiler. Keep the folder out/cuewri
 
 That creates out/harbour, with reel-01.cue, reel-02.cue and the report in report.txt. The folder has to be new, or an empty one, which is replaced. It can't be a link or `.`, and the folder above it has to exist. `--columns` sets the widest line (42), and `--reading-speed` the characters that can be read in a second (17).
 
-The captions are a SubRip file in UTF-8, timed to a complete copy of the film. The second file is the print's inspection report:
+The captions are a SubRip file in UTF-8, timed to a complete copy of the film. Formatting codes, such as `<i>`, `<font …>` and `{\an8}`, are dropped. The second file is the print's inspection report:
 
     {
       "title": "The Harbour",
@@ -66,6 +66,7 @@ The old reader has to accept each file, and find exactly the times and lines tha
 ## What's only tested
 - Cues that need no adjustment have the old writer's bytes. That's tried on generated texts, untidy SubRip files, overlaps around a frame's edge, and long films. NOTES.md has two mistakes that the old writer let through, and the command refuses.
 - Reading the two input files, and the options. Generated films, at many rates and with many gaps, go from text to the old reader, and each time is compared with an exact model's. So is each time in a film of 100 hours and 300 damaged reels.
+- Formatting codes are dropped, and nothing else is. That's compared with a model, on lines that are built from codes and near misses.
 - Breaks are sensible, and cues fit the screen or are listed as too large. A cue that's too large is still saved.
 - The files have the right names, and reach the disk. The folder appears whole or not at all, despite a crash, a failing disk or a second run.
 - The old writer and reader themselves.

@@ -60,21 +60,33 @@ fn is_next_captions_times(line: Str, above: Str) -> Bool {
   parse_times(line) is not none or (parse_number(above) is not none and resembles_times(line))
 }
 
-const style_tags: List<Text> = ["b", "/b", "i", "/i", "u", "/u"]
+// Each of these starts a tag, which runs to the next ">".
+const tag_starts: List<Text> = [
+  "<b>", "</b>", "<i>", "</i>", "<u>", "</u>", "<font>", "</font>", "<font ",
+]
 
-// The subtitle machine has one typeface, so the old writer dropped these too. Like it, this makes a
-// single pass, so "<<b>i>" leaves "<i>".
-fn without_styles(line: Str) -> Text {
-  parts = line.split('<').list()
-  var plain: Text = parts[0]
-  for part in parts[1..] {
-    if part.cut('>') is (tag, some(rest)) and style_tags.has(tag) {
-      plain.add(rest)
-    } else {
-      plain.add("<{part}")
+fn starts_tag(text: Str) -> Bool {
+  tag_starts.any(start => text.first_bytes(start.size).equals_no_case_ascii(start))
+}
+
+// The subtitle machine has one typeface and one position, so formatting codes are dropped. Like the
+// old writer, this makes a single pass, so "<<b>i>" leaves "<i>".
+fn without_codes(line: Str) -> Text {
+  // No code is closed after these. Searching from each open one would be slow on a long line.
+  last_angle = line.find_last('>') else 0
+  last_brace = line.find_last('}') else 0
+
+  var plain = "", from = 0
+  for at, byte in line.bytes {
+    is_tag = byte == '<' and from <= at < last_angle and starts_tag(line[at..])
+    is_override = byte == '{' and from <= at < last_brace and line[at..].starts_with(`{\`)
+    if is_tag or is_override {
+      plain.add(line[from..at])
+      from = at + line[at..].find_or_end(if is_tag { '>' } else { '}' }) + 1
     }
   }
 
+  plain.add(line[from..])
   plain
 }
 
@@ -85,7 +97,7 @@ fn parse_words(lines: [Str], from: Size, to: Size, caption: Int) -> List<Word> {
       fail invalid(index, :no_blank_line)
     }
 
-    line = without_styles(lines[index]).replace("\t", " ")
+    line = without_codes(lines[index]).replace("\t", " ")
     if not cue_file.can_hold(line) { fail invalid(index, :control_character) }
 
     texts = line.words().list()

@@ -36,8 +36,10 @@ fn damaged_reel(frames: Int, from: Int, lost: Int) -> Text {
   "\{\"frames\": {frames}, \"missing\": [\{\"from\": {from}, \"frames\": {lost}}]}"
 }
 
+// The old writer kept a tag in capitals, so it's given the one that it drops.
 fn expect_old_bytes(subrip: Str, lengths: [Int]) {
-  expect written(subrip, lengths.map(complete_reel)) == OldWriter.write_film("T", lengths, subrip)
+  expect written(subrip, lengths.map(complete_reel))
+    == OldWriter.write_film("T", lengths, subrip.replace("<I>", "<i>"))
 }
 
 table Short  | text: Str {
@@ -148,6 +150,7 @@ table Wrapping   | before: Str | after: Str {
   broken_end_tag | "</u"       | ">"
   capital_tag    | "<I>"       | ""
   other_tag      | "<br>"      | "<>"
+  braces         | `{x`        | "}"
   spaces         | " \t"       | " "
   wide_spaces    | "\u{a0}"    | "\u{3000}"
   separators     | "\u{2028}"  | "\u{85}"
