@@ -146,6 +146,27 @@ test "a caption with nothing but codes is skipped, and what only resembles one i
   })
 }
 
+test "the report ends with each reel that has footage and no cue" with scenarios {
+  with_tool(() => {
+    whole = `{"frames": 240}`
+    lost = `{"frames": 240, "missing": [{"from": 0, "frames": 240}]}`
+    expect report_on(block(1, 1000, 1500, "Only me."), [whole, whole, lost, whole].join(",")) == """
+      too brief: caption 1, reel 1, frame 24, has 12 of the 20 frames it needs: Only me.
+      no cues: reel 2
+      no cues: reel 4
+
+      """
+    expect read_file("out/reel-04.cue") is not none
+  })
+}
+
+test "an empty captions file is saved, with every reel in the report" with scenarios {
+  with_tool(() => {
+    expect report_on("", `{"frames": 240}, {"frames": 240}`) == "no cues: reel 1\nno cues: reel 2\n"
+    expect first_reels_cues().is_empty()
+  })
+}
+
 test "a caption can't send commands to the terminal through the report" with scenarios {
   with_tool(() => {
     write_file("c.srt", "3\n00:01:01,000 --> 00:01:03,000\n\u{9b}2J")
