@@ -160,6 +160,49 @@ test "the report ends with each reel that has footage and no cue" with scenarios
   })
 }
 
+// Each reel is ten seconds when it's complete.
+table ReelKind   | missing: Str                 | has_footage: Bool {
+  whole          | ""                           | true
+  half_lost      | `{"from": 0, "frames": 120}` | true
+  one_frame_left | `{"from": 1, "frames": 239}` | true
+  all_lost       | `{"from": 0, "frames": 240}` | false
+}
+
+table Placing  | start: Int | end: Int {
+  early        | 0          | 3000
+  in_lost_half | 1000       | 4000
+  to_next_reel | 9000       | 14_000
+}
+
+data ReelDraft { kind: ReelKind, caption: Placing? }
+type ReelDrafts = List<ReelDraft> where 1 <= it.size <= 6
+
+test "the reels in the report are just those that have footage, and whose files have no cue" (
+  drafts: ReelDrafts,
+) with scenarios {
+  var subrip = "", free_from = 0
+  for index, draft in drafts {
+    placing = draft.caption else continue
+    start = max(10_000 * index + placing.start, free_from)
+    free_from = start + placing.end - placing.start
+    subrip.add(block(index, start, free_from, "Hello."))
+  }
+
+  reels = drafts.map(draft => "\{\"frames\": 240, \"missing\": [{draft.kind.missing}]}")
+  with_tool(() => {
+    lines = report_on(subrip, reels.join(",")).lines().map(line => copy line)
+    var expected = lines.filter(line => not line.starts_with("no cues"))
+    for index, draft in drafts {
+      file = read_file("out/reel-0{index + 1}.cue") else panic("a reel has no file")
+      if draft.kind.has_footage and not file.contains("\nCUE ") {
+        expected.push("no cues: reel {index + 1}")
+      }
+    }
+
+    expect lines == expected
+  })
+}
+
 test "an empty captions file is saved, with every reel in the report" with scenarios {
   with_tool(() => {
     expect report_on("", `{"frames": 240}, {"frames": 240}`) == "no cues: reel 1\nno cues: reel 2\n"
