@@ -8,7 +8,6 @@
 - A caption that keeps only a few milliseconds of footage may be joined to its neighbor. Its words then show for all of the neighbor's time, which at the end of a reel is seconds early, and the cue can have four lines. All of that is reported. Should a caption with less than a frame, or some longer time, be left out as missing?
 - Breaks don't take account of time. So "No." before a long sentence can get 8 frames of a 7-second caption, and be reported as too brief. Should a short part borrow time from the rest, or the break move?
 - Chinese, Japanese and Thai lines aren't broken, even after 。 or at a wide space, and get a space between them when they're wrapped again. Should they be broken at punctuation, and joined with no space?
-- A captions file that's empty, or cut short in or after a caption's words, is taken as whole. Should a reel with footage and no cues be reported?
 
 ## Rules that must always hold
 1. Two cues are never on the screen at once.
@@ -18,6 +17,7 @@
 5. A cue that needs no adjustment has the bytes that the old writer gave it.
 6. Nothing is saved unless the old reader reads it back with the right times and text.
 7. Every cue that's too brief to read is reported, and so is every caption that's too brief to have a cue.
+8. A reel that has footage and no cue is always reported, and no other reel is.
 
 ## Other rules
 - Captions that overlap, are out of order or don't end after they start are refused, with the line. Which should give way is the translator's choice.

@@ -36,6 +36,7 @@ The captions are a SubRip file in UTF-8, timed to a complete copy of the film. F
 | joined | A caption, or part of one, is too brief to have a frame of its own, so it's shown with its neighbor. |
 | too brief | A cue is too fast for the reading speed, or lasts less than 20 frames. |
 | too large | A cue couldn't be made to fit two lines of the screen. |
+| no cues | A reel has footage and no cue, as when the captions file is empty or cut off. These lines come last, in reel order. |
 
 The exit code is 0 if the files were saved, whatever the report says. It's 1 if the check through the old reader failed, 2 for bad input, and 3 if the files couldn't be saved, or were saved but the report couldn't be printed.
 
@@ -55,6 +56,7 @@ The proofs start from the captions and the inspection report once they've been p
 - The cues have every caption's words, once and in order, except for captions that have no footage on the print.
 - Just those captions are listed as missing, and just the ones that have only part of their footage as shortened. Less than a millisecond, kept or lost, doesn't count.
 - Every cue that's too brief is listed, and no other is called too brief. Every cue that was joined is listed too. Counting its characters, and turning the list into the text of the report, are only tested.
+- Every reel that has footage and no cue is listed, and no other reel is. That each is listed once, in order, is only tested.
 
 **What's saved**
 - There's a cue file for each reel. The old reader was given that file's very bytes, and found in them the reel's number and length, and its cues' times and words.

@@ -82,6 +82,13 @@ pub fn Reel.new(whole: Span, gaps: [Span]) -> Reel {
   Reel { surviving }
 }
 
+pub fn Reel.has_footage(self) -> Bool {
+  claim result == any tick: Int { @has(tick) }
+
+  prove every stretch in @surviving { @has(stretch.start) }
+  not @surviving.is_empty()
+}
+
 pub fn Reel.shows(self, span: Span) -> Bool {
   claim result == any tick in span.start..span.end { @has(tick) }
 

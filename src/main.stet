@@ -94,6 +94,7 @@ fn run(options: Options) {
     any read_back.checked_files(schedule, translation, print, columns) returned checked {
       findings = report.on_footage(translation, print)
         + report.on_reading(schedule.cues, columns, options.reading_speed)
+        + report.on_reels(schedule.cues, print)
       checked == cue_files and report_lines == findings.map(finding => finding.line())
     }
   }
@@ -112,6 +113,7 @@ fn run(options: Options) {
 
   findings = report.on_footage(translation, print)
     + report.on_reading(schedule.cues, options.columns, options.reading_speed)
+    + report.on_reels(schedule.cues, print)
   lines = findings.map(finding => finding.line())
 
   save(options.out.path(), files, lines) catch e {

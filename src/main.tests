@@ -83,6 +83,7 @@ test "a caption that's too brief to have a frame of its own is reported" with sc
     expect run_command("c.srt p.json out").stdout == """
       joined: caption 1+2, reel 1, frame 24: Look. Where?
       joined: caption 3, reel 1, frame 120: Who did it? He did.
+      no cues: reel 2
 
       """
   })
@@ -101,7 +102,8 @@ test "a caption whose frames are all missing is left out, though its times were 
       ),
     )
 
-    expect run_command("c.srt p.json out").stdout == "missing: caption 2: He did.\n"
+    expect run_command("c.srt p.json out").stdout
+      == "missing: caption 2: He did.\nno cues: reel 2\n"
     expect read_file("out/reel-01.cue") is some(file)
       and file.contains("CUE 000024 000199 Who did it?*")
   })
@@ -215,7 +217,8 @@ test "a caption can't send commands to the terminal through the report" with sce
     write_file("c.srt", "3\n00:01:01,000 --> 00:01:03,000\n\u{9b}2J")
     printed = run_command("c.srt p.json out").stdout
     expect printed.starts_with("missing: caption 3: ") and not printed.contains("\u{9b}")
-    expect read_file("out/report.txt") == "missing: caption 3: \u{9b}2J\n"
+    expect read_file("out/report.txt")
+      == "missing: caption 3: \u{9b}2J\nno cues: reel 1\nno cues: reel 2\n"
   })
 }
 

@@ -19,6 +19,7 @@ pub type Finding =
   | joined(Cue)
   | too_brief(Cue, needed: Int)
   | too_large(Cue)
+  | no_cues(reel: Size)
 
 fn characters_in(words: [Word]) -> Int { unicode.grapheme_count(line_text(words)) }
 
@@ -91,10 +92,10 @@ pub fn on_reading(cues: [Cue], columns: Columns, speed: CharactersPerSecond) -> 
     if cue.is_joined { result.has(:joined(cue)) }
   }
 
-  // No other cue is called too brief, and only `on_footage` says what's missing or shortened.
+  // No other cue is called too brief, and nothing is said here of a caption's footage or a reel.
   claim every finding in result {
     match finding {
-      :missing(_) | :shortened(_) => false
+      :missing(_) | :shortened(_) | :no_cues(_) => false
       :joined(cue) => cues.has(cue) and cue.is_joined
       :too_brief(cue, _) => cues.has(cue) and is_too_brief(cue, speed)
       :too_large(cue) => cues.has(cue)
@@ -107,6 +108,30 @@ pub fn on_reading(cues: [Cue], columns: Columns, speed: CharactersPerSecond) -> 
     needed = frames_to_read(cue.words, speed)
     if cue.end - cue.start < needed { findings.push(:too_brief(cue, needed)) }
     if not fits_screen(cue.words, columns) { findings.push(:too_large(cue)) }
+  }
+
+  findings
+}
+
+spec fn lacks_cues(reel: Int, cues: [Cue], print: Print) -> Bool {
+  print.reels.get(reel) is some(found)
+    and any tick: Int { found.has(tick) }
+    and not any cue in cues { cue.reel == reel }
+}
+
+// This is how a captions file that was cut off is noticed.
+pub fn on_reels(cues: [Cue], print: Print) -> List<Finding> {
+  // A reel that has footage and no cue is always reported, and no other reel is.
+  claim every reel in 0..print.reels.size {
+    if lacks_cues(reel, cues, print) { result.has(:no_cues(reel)) }
+  }
+
+  claim every finding in result { finding is :no_cues(reel) and lacks_cues(reel, cues, print) }
+
+  with_cues = Set.of(cues.map(cue => cue.reel))
+  var findings = List<Finding>()
+  for index, reel in print.reels {
+    if reel.has_footage() and not with_cues.has(index) { findings.push(:no_cues(index)) }
   }
 
   findings
@@ -128,5 +153,6 @@ pub fn Finding.line(self) -> Text {
       "too brief: {locate(cue)}, {shortfall}: {line_text(cue.words)}"
     }
     :too_large(cue) => "too large: {locate(cue)}: {line_text(cue.words)}"
+    :no_cues(reel) => "no cues: reel {reel + 1}"
   }
 }

@@ -148,7 +148,7 @@ fn plan_cues(caption: Caption, print: Print, columns: Columns) -> List<Cue> {
 fn frames_in(reel: Reel, timebase: Timebase) -> Int {
   claim plans.is_length_of(result, reel, timebase)
 
-  if reel.surviving.is_empty() { 0 } else { max(timebase.nearest_frame(reel.length()), 1) }
+  if reel.has_footage() { max(timebase.nearest_frame(reel.length()), 1) } else { 0 }
 }
 
 // This usually means a wrong frame rate or a forgotten reel, so it isn't taken as missing footage.
