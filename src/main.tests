@@ -212,6 +212,33 @@ test "an empty captions file is saved, with every reel in the report" with scena
   })
 }
 
+test "an answer that keeps only a sliver of its footage isn't shown under its question"
+    with scenarios {
+  with_tool(() => {
+    subrip = block(1, 5000, 9990, "Who did it?")
+      + block(2, 9990, 12_000, "It was the butler.")
+      + block(3, 15_000, 18_000, "I knew it.")
+    reels = `{"frames": 240}, {"frames": 240, "missing": [{"from": 0, "frames": 100}]}`
+    expect report_on(subrip, reels) == "missing: caption 2: It was the butler.\n"
+    expect first_reels_cues() == ["CUE 000120 000239 Who did it?"]
+  })
+}
+
+test "a caption is shown if it keeps one frame, or is briefer and has lost nothing" with scenarios {
+  with_tool(() => {
+    subrip = block(1, 1000, 5000, "Nearly gone.")
+      + block(2, 5000, 8000, "Next one here.")
+      + block(3, 8480, 8520, "Oh!")
+      + block(4, 8520, 9900, "What?")
+    expect report_on(subrip, `{"frames": 240, "missing": [{"from": 25, "frames": 95}]}`) == """
+      shortened: caption 1: Nearly gone.
+      too brief: caption 1, reel 1, frame 24, has 1 of the 20 frames it needs: Nearly gone.
+      joined: caption 3+4, reel 1, frame 109: Oh! What?
+
+      """
+  })
+}
+
 test "a caption can't send commands to the terminal through the report" with scenarios {
   with_tool(() => {
     write_file("c.srt", "3\n00:01:01,000 --> 00:01:03,000\n\u{9b}2J")
