@@ -211,7 +211,7 @@ type Few = Int where 0 <= it <= 6
 data Damaged { before: Few, lost: Few, after: Few }
 data Brief { pause: Few, extra: u8, tokens: Tokens }
 
-test "on any print, cues stay apart and in their reels, and keep every word that has footage" (
+test "on any print, cues stay apart and in their reels, and keep every word that isn't missing" (
   drafts: List<Brief>,
   damage: List<Damaged>,
   speed: Speed,
@@ -238,7 +238,8 @@ test "on any print, cues stay apart and in their reels, and keep every word that
     // Both a frame and a millisecond are a whole number of thirds of a millisecond.
     var thirds = 0
     for third in 3 * start..3 * time { thirds += Int(is_present[third / 125]) }
-    if thirds >= 3 { kept.add("{text_of(draft.tokens)} ") }
+    is_missing = 3 * (time - start) - thirds >= 3 and thirds < 125
+    if not is_missing { kept.add("{text_of(draft.tokens)} ") }
   }
 
   var shown = ""

@@ -4,7 +4,7 @@
 import ./captions
 import ./cue_file { CueFile }
 import ./old_reader { OldReader }
-import ./prints
+import ./prints { Print }
 import ./read_back
 import ./report
 import ./retiming
@@ -73,6 +73,14 @@ fn Film.parts_of(self, reel: ModelReel, caption: ModelCaption) -> Int {
   @parts_before(reel, caption.end) - @parts_before(reel, caption.start)
 }
 
+type Fate = whole | shortened | missing
+
+fn Film.fate_of(self, caption: ModelCaption) -> Fate {
+  kept = @reels.sum(reel => @parts_of(reel, caption))
+  lost_ms = ((caption.end - caption.start) * @captions.frames - kept) / @captions.frames
+  if lost_ms == 0 { :whole } else if kept >= @parts_per_frame() { :shortened } else { :missing }
+}
+
 fn Film.machine_frame(self, parts: Int, divisor: Int = 1) -> Int {
   numerator = i128(parts) * @projection.seconds * 24
   denominator = i128(divisor) * @parts_per_frame() * @projection.frames
@@ -125,13 +133,10 @@ fn expect_screening(film: Film, translation: [ModelCaption], is_narrow: Bool) {
   for index, caption in translation {
     subrip.add(block(index, caption.start, caption.end, caption.text))
     texts = words_in([caption.text])
-    parts = film.reels.sum(reel => film.parts_of(reel, caption))
-    lost_parts = (caption.end - caption.start) * film.captions.frames - parts
-    (whole_ms, lost_ms) = (parts / film.captions.frames, lost_parts / film.captions.frames)
-    if whole_ms > 0 { words.append(texts.map(text => (Int(index), text))) }
-    if whole_ms == 0 or lost_ms > 0 {
-      fate = if whole_ms == 0 { "missing" } else { "shortened" }
-      findings.push("{fate}: caption {index}: {texts.join(" ")}")
+    fate = film.fate_of(caption)
+    if fate != :missing { words.append(texts.map(text => (Int(index), text))) }
+    if fate != :whole {
+      findings.push("{fate.name}: caption {index}: {texts.join(" ")}")
     }
   }
 
@@ -183,6 +188,28 @@ test "at any rates and with any damage, each time is the exact one, rounded once
   }
 }
 
+// Expects a lone caption to be shown or left out, and reported, as its fate says.
+fn expect_fate(start: Int, end: Int, print: Print, fate: Fate) {
+  parsed = captions.parse(block(1, start, end, "A"))
+  expect retiming.retime(parsed, print, 42).cues.size == Int(fate != :missing)
+  expect report.on_footage(parsed, print).map(finding => finding.line()).join("")
+    == if fate == :whole { "" } else { "{fate.name}: caption 1: A" }
+}
+
+test "wherever a caption starts and ends, it's missing just if a loss leaves it under a frame" {
+  // There's a gap inside a reel, one at a reel change, a lone frame, and the end of the film.
+  var film = Film { captions: each(Fps.high, Fps.pal, Fps.ntsc), projection: :silent, reels: [] }
+  film.add_reel(3, [LossDraft { from: 1, extra: 0 }])
+  film.add_reel(3, [LossDraft { from: 0, extra: 0 }])
+  print = prints.parse(film.inspection())
+  film_ms = film.time_of_frame(6, :down)
+  for start in 0..film_ms {
+    for end in start + 1..=start + film.time_of_frame(3, :up) {
+      expect_fate(start, end, print, film.fate_of(ModelCaption { start, end, text: "A" }))
+    }
+  }
+}
+
 // A subtitle editor times captions to frames, and then has to round those to milliseconds.
 type Rounding = down | nearest | up
 
@@ -208,19 +235,21 @@ test "a caption that was timed to frames is judged by whether the print has thos
 
   for first in 0..=is_present.size {
     for end in first + 1..=first + 3 {
-      subrip = block(1, film.time_of_frame(first, rounding), film.time_of_frame(end, rounding), "A")
-      parsed = captions.parse(subrip)
+      (from, to) = (film.time_of_frame(first, rounding), film.time_of_frame(end, rounding))
       if first == is_present.size {
+        parsed = captions.parse(block(1, from, to, "A"))
         expect retiming.retime(parsed, print, 42) fails retiming.AfterLastReel { caption: 1 }
         continue
       }
 
       kept = is_present[first..min(end, is_present.size)].count(has_frame => has_frame)
-      expect retiming.retime(parsed, print, 42).cues.size == min(kept, 1)
-
-      fate = if kept == 0 { "missing" } else { "shortened" }
-      expect report.on_footage(parsed, print).map(finding => finding.line()).join("")
-        == if kept == end - first { "" } else { "{fate}: caption 1: A" }
+      expect_fate(from, to, print, match kept {
+        _ if kept == end - first => :whole
+        0 => :missing
+        // The rounding may leave it just short of that frame's length.
+        1 => film.fate_of(ModelCaption { start: from, end: to, text: "A" })
+        else => :shortened
+      })
     }
   }
 }

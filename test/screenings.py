@@ -81,7 +81,7 @@ class Screenings(unittest.TestCase):
         for number, (start, end, text) in enumerate(captions, 1):
             first, last = (ms * caption_fps / 1000 % length for ms in (start, end))
             lost = min(last, gap_start + gap_length) - max(first, gap_start)
-            is_missing = first < last and last - first - lost < caption_fps / 1000
+            is_missing = first < last and lost >= caption_fps / 1000 and last - first - lost < 1
             self.assertEqual(f"missing: caption {number}: {text}" in report, is_missing)
             if is_missing:
                 continue
