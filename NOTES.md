@@ -5,14 +5,13 @@
 - A count of film frames wouldn't depend on the projection speed. So the subtitle machine is taken to count 24 frames a second by its own clock, restarted at each reel change. Is that right?
 - A caption doesn't say when each of its words is spoken. So one that loses only part of its footage keeps all of its words. Should it lose some?
 - The old writer took any line as a caption's number, and where a blank line was missing, it projected the next caption's number and times as text. The command refuses both, with the line. Does the festival have such files, which should still go through?
-- A caption that keeps only a few milliseconds of footage may be joined to its neighbor. Its words then show for all of the neighbor's time, which at the end of a reel is seconds early, and the cue can have four lines. All of that is reported. Should a caption with less than a frame, or some longer time, be left out as missing?
 - Breaks don't take account of time. So "No." before a long sentence can get 8 frames of a 7-second caption, and be reported as too brief. Should a short part borrow time from the rest, or the break move?
 - Chinese, Japanese and Thai lines aren't broken, even after 。 or at a wide space, and get a space between them when they're wrapped again. Should they be broken at punctuation, and joined with no space?
 
 ## Rules that must always hold
 1. Two cues are never on the screen at once.
 2. No cue crosses a reel change.
-3. Every word is shown once, in order, unless its footage is reported missing.
+3. Every word is shown once, in order, unless its caption is reported missing, and only a caption that has lost footage is ever reported missing.
 4. Each time is rounded once, so the last cue of a film is as accurate as the first.
 5. A cue that needs no adjustment has the bytes that the old writer gave it.
 6. Nothing is saved unless the old reader reads it back with the right times and text.
@@ -22,7 +21,8 @@
 ## Other rules
 - Captions that overlap, are out of order or don't end after they start are refused, with the line. Which should give way is the translator's choice.
 - The exception is an overlap whose two times round to the same frame at 24 a second, which the old writer accepted. There the earlier caption ends when the later one starts.
-- Less than a millisecond of a caption doesn't count as footage that's kept or lost, since SubRip can't place a frame's edge more exactly.
+- Losing less than a millisecond of a caption doesn't count, since SubRip can't place a frame's edge more exactly. Running past the last reel counts as losing footage.
+- What a caption keeps is added up over all the reels, and compared exactly with one frame at `caption_fps`. So a caption that keeps one frame, less the rounding of its times to milliseconds, is missing.
 - A caption that starts after the last reel ends, or less than a millisecond before, is refused, since nobody reported its footage missing.
 - Formatting codes are dropped in one pass, whatever their letters' case: `<b>`, `<i>`, `<u>`, `<font>` and their closing tags, `<font` and a space up to the next `>` on that line, and `{\` up to the next `}` on that line. Anything else is text, as is a code that's never closed.
 - Dropping a code isn't reported. It's an adjustment, so a cue that loses one that the old writer kept needn't have the old bytes.

@@ -31,8 +31,8 @@ The captions are a SubRip file in UTF-8, timed to a complete copy of the film. F
 
 | The report says | When |
 |-|-|
-| missing | All of a caption's footage is missing, so it's left out. |
-| shortened | Some of its footage is missing, or it runs past the last reel. It keeps all of its words. |
+| missing | A caption has lost footage, and keeps less than one film frame's length in all, so it's left out. One that has lost nothing is never missing, however brief. |
+| shortened | Some of its footage is missing, or it runs past the last reel, but it keeps a frame's length or more. It keeps all of its words. |
 | joined | A caption, or part of one, is too brief to have a frame of its own, so it's shown with its neighbor. |
 | too brief | A cue is too fast for the reading speed, or lasts less than 20 frames. |
 | too large | A cue couldn't be made to fit two lines of the screen. |
@@ -53,8 +53,8 @@ The proofs start from the captions and the inspection report once they've been p
 - Two cues are never on the screen at once, and each lies inside its reel's count of frames. That count is the nearest to the reel's exact length, and at least one if it has any footage.
 
 **Words and the report**
-- The cues have every caption's words, once and in order, except for captions that have no footage on the print.
-- Just those captions are listed as missing, and just the ones that have only part of their footage as shortened. Less than a millisecond, kept or lost, doesn't count.
+- The cues have every caption's words, once and in order, except for captions that have lost footage and keep less than one film frame's length.
+- Just those captions are listed as missing, and just the others that have lost footage as shortened. Losing less than a millisecond doesn't count, and a caption that has lost nothing is never listed as missing.
 - Every cue that's too brief is listed, and no other is called too brief. Every cue that was joined is listed too. Counting its characters, and turning the list into the text of the report, are only tested.
 - Every reel that has footage and no cue is listed, and no other reel is. That each is listed once, in order, is only tested.
 
@@ -63,7 +63,7 @@ The proofs start from the captions and the inspection report once they've been p
 - Those files, and the report on those same captions and cues, are all that's handed over to be written, and a save that succeeds leaves none out. The proof stops at `add_file` in src/main.stet, whose one line passes a file to the library.
 
 ## What's checked on every run
-The old reader has to accept each file, and find exactly the times and lines that were meant. The words that it finds, across all the reels, have to be those of the captions that have footage, in order. So it's this check, and not a proof of the encoding, that keeps wrong bytes from being saved.
+The old reader has to accept each file, and find exactly the times and lines that were meant. The words that it finds, across all the reels, have to be those of the captions that aren't missing, in order. So it's this check, and not a proof of the encoding, that keeps wrong bytes from being saved.
 
 ## What's only tested
 - Cues that need no adjustment have the old writer's bytes. That's tried on generated texts, untidy SubRip files, overlaps around a frame's edge, and long films. NOTES.md has two mistakes that the old writer let through, and the command refuses.

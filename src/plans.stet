@@ -7,7 +7,7 @@ part proofs/plans
 import ./captions { Caption, Word, are_apart }
 import ./footage { Reel, Span }
 import ./prints { Print }
-import ./retiming { footage_of, has_some_footage }
+import ./retiming { footage_of, has_enough_footage }
 import ./schedule {
   Cue, Schedule, are_in_order, cues_follow_those_added, is_over_before, on_reel, words_in,
 }
@@ -53,7 +53,7 @@ pub spec fn is_plan_of(cues: [Cue], caption: Caption, print: Print) -> Bool {
 }
 
 pub spec fn words_to_show(caption: Caption, print: Print) -> List<Word> {
-  if has_some_footage(caption, print) { caption.words } else { [] }
+  if has_enough_footage(caption, print) { caption.words } else { [] }
 }
 
 // If a reel has any of the cues, it has some of the span, and they last for as long as that does.

@@ -38,27 +38,14 @@ fn fits_screen(words: [Word], columns: Columns) -> Bool {
     and lines.all(line => unicode.display_width(line_text(line)) <= columns)
 }
 
-// Says that the print lacks less than a millisecond of the caption.
-spec fn has_all_footage(caption: Caption, print: Print) -> Bool {
-  span = retiming.footage_of(caption, print)
-  lost = span.end - span.start - footage.ticks_on(print.reels, span.start, span.end)
-  lost < print.timebase.captions.frames
-}
-
-fn loses_footage(caption: Caption, print: Print) -> Bool {
-  claim result == not has_all_footage(caption, print)
-
-  span = retiming.footage_of(caption, print)
-  not print.timebase.is_negligible(span.length() - print.ticks_of(span))
-}
-
 pub fn on_footage(captions: [Caption], print: Print) -> List<Finding> {
   // A caption is listed as missing just when it's left out, and as shortened just when it's shown
   // with only part of its footage.
   claim every caption in captions {
-    is_shown = retiming.has_some_footage(caption, print)
+    is_shown = retiming.has_enough_footage(caption, print)
     result.has(:missing(caption)) == (not is_shown)
-      and result.has(:shortened(caption)) == (is_shown and not has_all_footage(caption, print))
+      and result.has(:shortened(caption))
+        == (is_shown and not retiming.has_all_footage(caption, print))
   }
 
   claim every finding in result {
@@ -67,11 +54,19 @@ pub fn on_footage(captions: [Caption], print: Print) -> List<Finding> {
     }
   }
 
+  // However brief it is, a caption is never called missing if the print has all of it.
+  claim every caption in captions {
+    span = retiming.footage_of(caption, print)
+    if footage.ticks_on(print.reels, span.start, span.end) == span.end - span.start {
+      not result.has(:missing(caption))
+    }
+  }
+
   var findings = List<Finding>()
   for caption in captions {
     if retiming.is_missing(caption, print) {
       findings.push(:missing(caption))
-    } else if loses_footage(caption, print) {
+    } else if retiming.loses_footage(caption, print) {
       findings.push(:shortened(caption))
     }
   }

@@ -45,7 +45,8 @@ test "a caption is reported if it loses any footage" {
     (1000, 2000, ""),
     (9000, 11_000, ""),
     (2000, 4000, "missing: caption 9: Gone."),
-    (1999, 4000, "shortened: caption 9: Gone."),
+    (1999, 4000, "missing: caption 9: Gone."),
+    (1958, 4000, "shortened: caption 9: Gone."),
     (19_000, 20_001, "shortened: caption 9: Gone."),
   )
 

@@ -20,16 +20,34 @@ pub fn footage_of(caption: Caption, print: Print) -> Span {
   }
 }
 
-// Says that the print has at least a millisecond of the caption.
-pub spec fn has_some_footage(caption: Caption, print: Print) -> Bool {
+spec fn ticks_kept(caption: Caption, print: Print) -> Int {
   span = footage_of(caption, print)
-  footage.ticks_on(print.reels, span.start, span.end) >= print.timebase.captions.frames
+  footage.ticks_on(print.reels, span.start, span.end)
 }
 
-pub fn is_missing(caption: Caption, print: Print) -> Bool {
-  claim result == not has_some_footage(caption, print)
+// Says that the print lacks less than a millisecond of the caption.
+pub spec fn has_all_footage(caption: Caption, print: Print) -> Bool {
+  span = footage_of(caption, print)
+  span.end - span.start - ticks_kept(caption, print) < print.timebase.captions.frames
+}
 
-  print.timebase.is_negligible(print.ticks_of(footage_of(caption, print)))
+pub spec fn has_enough_footage(caption: Caption, print: Print) -> Bool {
+  has_all_footage(caption, print) or ticks_kept(caption, print) >= print.timebase.ticks_per_frame()
+}
+
+pub fn loses_footage(caption: Caption, print: Print) -> Bool {
+  claim result == not has_all_footage(caption, print)
+
+  span = footage_of(caption, print)
+  not print.timebase.is_negligible(span.length() - print.ticks_of(span))
+}
+
+// With less than a frame of film left, it could be joined to a neighbor and shown seconds early.
+pub fn is_missing(caption: Caption, print: Print) -> Bool {
+  claim result == not has_enough_footage(caption, print)
+
+  print.ticks_of(footage_of(caption, print)) < print.timebase.ticks_of_frames(1)
+    and loses_footage(caption, print)
 }
 
 spec fn Showing.is_of(self, span: Span, print: Print) -> Bool {
@@ -169,7 +187,7 @@ pub fn retime(captions: [Caption], print: Print, columns: Columns) -> Schedule {
     }
   }
 
-  // Every word is scheduled once, in order, unless its caption's footage is missing.
+  // Every word is scheduled once, in order, unless its caption is missing.
   claim if succeeds {
     result.words() == captions.flat_map(caption => words_to_show(caption, print))
   }

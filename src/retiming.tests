@@ -28,10 +28,13 @@ test "missing footage moves the later cues of its own reel, and no others" {
   expect cues_of(print_of(gap), 21_000, 22_000, "Next") == ["3 24..48 Next"]
 }
 
-test "a caption is left out only if all of its footage is missing" {
+test "a caption is left out only if missing footage leaves it less than a frame" {
   expect cues_of(print_of(gap), 12_000, 15_000, "All gone").is_empty()
   expect cues_of(print_of(gap), 11_000, 16_000, "Both ends") == ["2 24..72 Both ends"]
-  expect cues_of(print_of(gap), 12_000, 15_001, "A sliver") == ["2 48..49 A sliver"]
+  expect cues_of(print_of(gap), 12_000, each(15_001, 15_041), "A sliver").is_empty()
+  expect cues_of(print_of(gap), 12_000, 15_042, "A frame") == ["2 48..49 A frame"]
+  expect cues_of(print_of(gap), 11_979, 15_021, "Two halves") == ["2 47..49 Two halves"]
+  expect cues_of(print_of(gap), 15_000, 15_001, "Just brief") == ["2 48..49 Just brief"]
 }
 
 test "a caption is divided at a reel change, at a nearby break" {
@@ -68,5 +71,6 @@ test "the parts of a long caption share its time, and each time is rounded once"
 
 test "a caption may run past the last reel, but not start after it" {
   expect cues_of(print_of(), 29_000, 31_000, "The end") == ["3 216..240 The end"]
+  expect cues_of(print_of(), 29_999, 31_000, "A sliver").is_empty()
   expect cues_of(print_of(), 30_000, 31_000, "Too late") fails AfterLastReel { caption: 1 }
 }
