@@ -239,6 +239,25 @@ test "a caption is shown if it keeps one frame, or is briefer and has lost nothi
   })
 }
 
+const after_no = "We should have asked the harbour master about the tides before it went silent."
+
+test "a break moves so that a short sentence isn't a flash" with scenarios {
+  with_tool(() => {
+    expect report_on(block(1, 1000, 8000, "No. {after_no}")) == ""
+    expect first_reels_cues().size == 2
+  })
+}
+
+test "a break stays where it reads best if no split gives each part 20 frames" with scenarios {
+  with_tool(() => {
+    expect report_on(block(1, 1000, 2500, "No. {after_no}")) == """
+      too brief: caption 1, reel 1, frame 24, has 2 of the 20 frames it needs: No.
+      too brief: caption 1, reel 1, frame 26, has 34 of the 111 frames it needs: {after_no}
+
+      """
+  })
+}
+
 test "a caption can't send commands to the terminal through the report" with scenarios {
   with_tool(() => {
     write_file("c.srt", "3\n00:01:01,000 --> 00:01:03,000\n\u{9b}2J")
