@@ -1,5 +1,6 @@
+import unicode
 import ./captions { Milliseconds }
-import ./samples { words_of }
+import ./samples { Tokens, text_of, words_of }
 
 // There are three reels of ten seconds, and the second of them has lost this footage.
 fn print_of(missing: Str = "", projection_fps: Int = 24) -> Print {
@@ -73,4 +74,96 @@ test "a caption may run past the last reel, but not start after it" {
   expect cues_of(print_of(), 29_000, 31_000, "The end") == ["3 216..240 The end"]
   expect cues_of(print_of(), 29_999, 31_000, "A sliver").is_empty()
   expect cues_of(print_of(), 30_000, 31_000, "Too late") fails AfterLastReel { caption: 1 }
+}
+
+// A word that's too wide has a line to itself, and each speaker starts one.
+fn is_line(words: [Word], columns: Int) -> Bool {
+  width = unicode.display_width(words.map(word => word.text).join(" "))
+  words.size <= 1 or (width <= columns and words[1..].all(word => word.text != "-"))
+}
+
+fn is_screenful(words: [Word], columns: Int) -> Bool {
+  List
+    .filled_by(words.size, at => at)
+    .any(at => is_line(words[..at], columns) and is_line(words[at..], columns))
+}
+
+// A caption's words on one reel, with their times in milliseconds from the start of that reel.
+data Share { words: List<Word>, start: Int, end: Int, projection_fps: Int }
+
+fn Share.frame_before(self, word: Int) -> Int {
+  done = @words[..word].sum(each => each.text.char_count() + 1)
+  total = @words.sum(each => each.text.char_count() + 1)
+  numerator = (@start * total + (@end - @start) * done) * 24 * 24
+  denominator = total * 1000 * @projection_fps
+  (2 * numerator + denominator) / (2 * denominator)
+}
+
+// Tries every way to split the words from `from` on into screenfuls of 20 frames or more.
+fn Share.has_readable_split(self, from: Int, columns: Int) -> Bool {
+  for to in from + 1..=@words.size {
+    if @frame_before(to) - @frame_before(from) >= 20
+        and is_screenful(@words[from..to], columns)
+        and (to == @words.size or @has_readable_split(to, columns)) {
+      return true
+    }
+  }
+
+  false
+}
+
+// Returns the parts that the words have when there's time for any of them.
+fn unhurried_parts(words: [Word], columns: Columns) -> List<List<Word>> {
+  caption = Caption { number: 1, start: 0, end: 10_000, words }
+  plan_cues(caption, print_of(projection_fps: 1), columns).map(cue => cue.words)
+}
+
+fn expect_readable_split(cues: [Cue], share: Share, columns: Columns) {
+  expect cues.all(cue => is_screenful(cue.words, columns))
+
+  usual = unhurried_parts(share.words, columns)
+  var done = 0, is_usual_readable = true
+  for part in usual {
+    frames = share.frame_before(done + part.size) - share.frame_before(done)
+    if frames < 20 { is_usual_readable = false }
+    done += part.size
+  }
+
+  if is_usual_readable or not share.has_readable_split(0, columns) {
+    expect cues.map(cue => cue.words) == usual
+  } else {
+    expect cues.all(cue => cue.end - cue.start >= 20)
+  }
+}
+
+type FewTokens = Tokens where it.size <= 12
+type Width = Columns where 8 <= it <= 42
+type ProjectionFps = Int where 16 <= it <= 30
+
+test "every part of a split has 20 frames if any split allows it, and no break moves needlessly" (
+  tokens: FewTokens,
+  columns: Width,
+  projection_fps: ProjectionFps,
+  offset: u8,
+) {
+  words = words_of(text_of(tokens))
+  print = print_of(projection_fps: projection_fps)
+
+  // The later start puts most of the captions across the reel change.
+  for start in [Int(offset), 8000 + Int(offset)] {
+    for end in start + 500..start + 9000 by 331 {
+      plan = plan_cues(Caption { number: 1, start, end, words }, print, columns)
+      for cues in plan.chunks_by(cue => cue.reel) {
+        reel_start = 10_000 * cues[0].reel
+        share = Share {
+          words: cues.flat_map(cue => cue.words),
+          start: max(start - reel_start, 0),
+          end: min(end - reel_start, 10_000),
+          projection_fps,
+        }
+
+        expect_readable_split(cues, share, columns)
+      }
+    }
+  }
 }
