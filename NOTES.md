@@ -5,7 +5,6 @@
 - A count of film frames wouldn't depend on the projection speed. So the subtitle machine is taken to count 24 frames a second by its own clock, restarted at each reel change. Is that right?
 - A caption doesn't say when each of its words is spoken. So one that loses only part of its footage keeps all of its words. Should it lose some?
 - The old writer took any line as a caption's number, and where a blank line was missing, it projected the next caption's number and times as text. The command refuses both, with the line. Does the festival have such files, which should still go through?
-- Breaks don't take account of time. So "No." before a long sentence can get 8 frames of a 7-second caption, and be reported as too brief. Should a short part borrow time from the rest, or the break move?
 - Chinese, Japanese and Thai lines aren't broken, even after 。 or at a wide space, and get a space between them when they're wrapped again. Should they be broken at punctuation, and joined with no space?
 
 ## Rules that must always hold
@@ -34,6 +33,7 @@
 - A new speaker is a translator's line whose first word starts with any kind of dash. Marks that can't be seen, such as those for right-to-left text, are kept, but don't hide a word's punctuation.
 - A word is whatever lies between spaces, and is never broken. So a long line in a script with no spaces is reported as too large.
 - The cues of a split caption share its time in proportion to their characters.
+- When a caption, or its share of one reel, is split to fit the screen, every part gets at least 20 frames, if any split into cues that fit allows it. Among those splits, breaks go by the same preference. If there's none, they go by that preference alone.
 - At a reel change, the words are shared in proportion to the time on each side, at a nearby break. A short caption, or one with little time on one side, may go whole to one reel.
 - Missing stretches may overlap or be in any order. A reel that's wholly missing still has a file, with no frames, and any other has at least one frame.
 - So that times are exact, captions end before 100 hours, a film has at most a billion frames, and a rate is a fraction of two numbers up to a million. 23.976 means 23976/1000, so 23.976024 and 25.000000 have too many digits.

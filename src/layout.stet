@@ -6,6 +6,9 @@ import ./captions { Word }
 
 pub const max_lines = 2
 
+// However short its text is, a cue takes five sixths of a second to notice and read.
+pub const min_frames = 20
+
 pub type Columns = Int where it >= 1
 
 // These are weighed against a Break's cost.
@@ -72,33 +75,46 @@ fn emptiness_cost(width: Int, columns: Columns) -> Int {
   cost_of_empty_screen * percent_empty * percent_empty / 10_000
 }
 
-// Returns one screenful if that's enough, and otherwise the series that costs least.
-fn Measured.screenfuls(self, columns: Columns) -> List<Screenful> {
+// A poor break matters less between lines, which are seen together, than between cues.
+fn Measured.cost_as_part(self, start: Int, wrapped: Screenful, columns: Columns) -> Int {
+  wrapped.cost / 4 + @break_cost(wrapped.end) + emptiness_cost(@width(start, wrapped.end), columns)
+}
+
+// Returns one screenful if that's enough, and otherwise the series that costs least, among those
+// whose parts are all allowed. `is_allowed` takes the positions where a part starts and ends.
+fn Measured.screenfuls_where(
+  self,
+  columns: Columns,
+  is_allowed: fn(Int, Int) -> Bool,
+) -> List<Screenful>? {
   count = @word_count()
   if @wrap(0, count, columns) is some(only) { return [only] }
 
   // This has the best screenful to start at each position. Its cost includes those that follow it.
-  var best_from = List.filled(count + 1, Screenful { first_line_end: count, end: count, cost: 0 })
+  var best_from = List<Screenful?>.filled(count + 1, none)
+  best_from[count] = Screenful { first_line_end: count, end: count, cost: 0 }
   for start in reverse 0..count {
-    var best: Screenful? = none
     for end in start + 1..=count {
       wrapped = @wrap(start, end, columns) else break
-
-      // A poor break matters less between lines, which are seen together, than between cues.
-      own_cost = wrapped.cost / 4 + @break_cost(end) + emptiness_cost(@width(start, end), columns)
-      keep_cheaper(edit best, Screenful { ..wrapped, cost: own_cost + best_from[end].cost })
+      if best_from[end] is some(rest) and is_allowed(start, end) {
+        cost = @cost_as_part(start, wrapped, columns) + rest.cost
+        keep_cheaper(edit best_from[start], Screenful { ..wrapped, cost })
+      }
     }
-
-    best_from[start] = best else panic("a single word always fits")
   }
 
   var series = List<Screenful>(), position = 0
   while position < count {
-    series.push(best_from[position])
-    position = best_from[position].end
+    screenful = try best_from[position]
+    series.push(screenful)
+    position = screenful.end
   }
 
   series
+}
+
+fn Measured.screenfuls(self, columns: Columns) -> List<Screenful> {
+  @screenfuls_where(columns, (_, _) => true) else panic("a single word always fits")
 }
 
 pub spec fn joined(pieces: [List<Word>]) -> List<Word> { pieces.flat_map(piece => piece) }
@@ -131,14 +147,19 @@ fn Measured.translators_line_ends(self, words: [Word], columns: Columns) -> List
   ends
 }
 
-// Returns the words for each cue that they need.
-pub fn split(words: [Word], columns: Columns) -> List<List<Word>> {
-  require words.size > 0
+// Returns the words for each cue that they need. `frames` has the frame at each position, and each
+// cue gets `min_frames` if any split allows it.
+pub fn split(words: [Word], frames: [Int], columns: Columns) -> List<List<Word>> {
+  require words.size > 0, frames.size == words.size + 1
   claim joined(result) == words
 
   measured = Measured(words)
   if measured.translators_line_ends(words, columns) is not none { return [words] }
-  cut_at(words, measured.screenfuls(columns).map(screenful => screenful.end))
+
+  readable =
+    measured.screenfuls_where(columns, (start, end) => frames[end] - frames[start] >= min_frames)
+  screenfuls = readable else measured.screenfuls(columns)
+  cut_at(words, screenfuls.map(screenful => screenful.end))
 }
 
 // Returns a cue's lines. There are more than two only if its words were too many for one cue.

@@ -1,8 +1,13 @@
 import ./samples { Tokens, text_of, words_of }
 
+fn even_frames(words: [Word], frames_per_word: Int) -> List<Int> {
+  List.filled_by(words.size + 1, position => position * frames_per_word)
+}
+
 // Returns each cue's lines, with a bar between them.
-fn laid_out(text: Str, columns: Columns = 42) -> List<Text> {
-  split(words_of(text), columns)
+fn laid_out(text: Str, columns: Columns = 42, frames_per_word: Int = 20) -> List<Text> {
+  words = words_of(text)
+  split(words, even_frames(words, frames_per_word), columns)
     .map(piece => lines(piece, columns).map(line => line_text(line)).join("|"))
 }
 
@@ -27,6 +32,13 @@ test "a long caption is split between sentences" {
       "The boats are late.",
       "Nobody has seen them since the storm,|and the radio has been silent all day.",
     ]
+}
+
+test "a break that leaves a part one frame short moves to the next best" {
+  text = "No. We should have asked the harbour master about the tides before it went silent."
+  expect laid_out(text, frames_per_word: 20)[0] == "No."
+  expect laid_out(text, frames_per_word: 19)
+    == ["No.|We should have asked the harbour master", "about the tides before it went silent."]
 }
 
 test "a title stays with its name" {
@@ -54,11 +66,16 @@ test "a word wider than the screen has a line to itself" {
 }
 
 type Narrow = Columns where it <= 50
+type Pace = Int where 0 <= it <= 20
 
-test "every cue fits the screen, and no word is lost" (tokens: Tokens, columns: Narrow) {
+test "every cue fits the screen, and no word is lost" (
+  tokens: Tokens,
+  columns: Narrow,
+  frames_per_word: Pace,
+) {
   words = words_of(text_of(tokens))
   var shown = List<Word>()
-  for piece in split(words, columns) {
+  for piece in split(words, even_frames(words, frames_per_word), columns) {
     expect lines(piece, columns).size <= 2
     for line in lines(piece, columns) {
       expect line.size == 1 or 0 < unicode.display_width(line_text(line)) <= columns
@@ -67,4 +84,38 @@ test "every cue fits the screen, and no word is lost" (tokens: Tokens, columns: 
   }
 
   expect shown == words
+}
+
+// Returns every way to split the words from `start` on into parts that fit, and have `least` words
+// or more. Each has its cost, and the sizes of its parts.
+fn Measured.splits_from(self, start: Int, least: Int, columns: Columns) -> List<(Int, List<Int>)> {
+  if start == @word_count() { return [(0, [])] }
+
+  var splits = List<(Int, List<Int>)>()
+  for end in start + least..=@word_count() {
+    wrapped = @wrap(start, end, columns) else continue
+    for (cost, sizes) in @splits_from(end, least, columns) {
+      splits.push((@cost_as_part(start, wrapped, columns) + cost, [end - start] + sizes))
+    }
+  }
+
+  splits
+}
+
+type FewTokens = Tokens where it.size <= 9
+
+test "a split is the cheapest that gives each part 20 frames, or else the cheapest of all" (
+  tokens: FewTokens,
+  columns: Narrow,
+) {
+  words = words_of(text_of(tokens))
+  measured = Measured(words)
+  if measured.wrap(0, words.size, columns) is not none { return }
+
+  for (frames_per_word, least) in [(20, 1), (19, 2), (10, 2), (9, 3), (5, 4)] {
+    best =
+      measured.splits_from(0, least, columns).min() else measured.splits_from(0, 1, columns).min()
+    expect split(words, even_frames(words, frames_per_word), columns).map(part => Int(part.size))
+      == best?.1
+  }
 }

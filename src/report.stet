@@ -10,9 +10,6 @@ import ./footage
 
 pub type CharactersPerSecond = Int where it >= 1
 
-// However short its text is, a cue takes five sixths of a second to notice and read.
-const min_frames = 20
-
 pub type Finding =
   | missing(Caption)
   | shortened(Caption)
@@ -29,7 +26,7 @@ spec fn is_too_brief(cue: Cue, speed: Int) -> Bool {
 }
 
 fn frames_to_read(words: [Word], speed: CharactersPerSecond) -> Int {
-  max((characters_in(words) * machine_fps).ceil_div(speed), min_frames)
+  max((characters_in(words) * machine_fps).ceil_div(speed), layout.min_frames)
 }
 
 fn fits_screen(words: [Word], columns: Columns) -> Bool {

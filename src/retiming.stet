@@ -106,6 +106,37 @@ fn characters_in(words: [Word]) -> Int {
   words.sum(word => word.text.char_count() + 1)
 }
 
+// Returns the frame before each word and after the last, if they share the time by their
+// characters.
+fn Showing.frames_around(self, words: [Word], timebase: Timebase) -> List<Int> {
+  claim result.size == words.size + 1
+  claim every at, frame in result { @is_frame_before(frame, words, at, timebase) }
+
+  total = characters_in(words)
+  var frames: List<Int> = [@frame_after(0, total, timebase)], done = 0
+  for at in 0..words.size {
+    invariant frames.size == at + 1 and done == weight_of(words[..at])
+    invariant every earlier, frame in frames { @is_frame_before(frame, words, earlier, timebase) }
+
+    done += characters_in(words[at..at + 1])
+    frames.push(@frame_after(done, total, timebase))
+  }
+
+  frames
+}
+
+spec fn Showing.is_frame_before(
+  self,
+  frame: Int,
+  words: [Word],
+  at: Int,
+  timebase: Timebase,
+) -> Bool {
+  total = weight_of(words)
+  0 <= at <= words.size
+    and timebase.is_nearest(frame, @ticks_after(weight_of(words[..at]), total), total)
+}
+
 // If the words need several cues, those share the time in proportion to their characters.
 fn Showing.cues(self, words: [Word], timebase: Timebase, columns: Columns) -> List<Cue> {
   proved require @start < @end
@@ -116,23 +147,30 @@ fn Showing.cues(self, words: [Word], timebase: Timebase, columns: Columns) -> Li
 
   if words.is_empty() { return [] }
 
-  total = characters_in(words)
-  var cues = List<Cue>(), done = 0, start = @frame_after(0, total, timebase)
-  pieces = layout.split(words, columns)
+  frames = @frames_around(words, timebase)
+  pieces = layout.split(words, frames, columns)
+  var cues = List<Cue>(), from = 0
+  spec total = weight_of(words)
   for at, piece in pieces {
     invariant words_in(cues) == layout.joined(pieces[..at])
-    invariant done == weight_of(words_in(cues))
+    invariant 0 <= from <= words.size and words_in(cues) == words[..from]
     invariant every cue in cues { cue.reel == @reel }
     invariant share_time(cues, @start, @end, total, timebase)
-    invariant timebase.is_nearest(start, @ticks_after(done, total), total)
-    invariant are_in_order(cues) and every cue in cues { cue.end <= start }
+    invariant are_in_order(cues) and every cue in cues { cue.end <= frames[from] }
 
-    spec from = @ticks_after(done, total)
-    done += characters_in(piece)
-    end = @frame_after(done, total, timebase)
-    proof plans.rounding_keeps_order(timebase, total, from, start, @ticks_after(done, total), end)
+    to = from + piece.size
+    prove words == layout.joined(pieces[..at]) + piece + layout.joined(pieces[at + 1..])
+    prove words[..to] == words[..from] + piece
+    (start, end) = (frames[from], frames[to])
+    spec done = weight_of(words_in(cues))
+    spec exact_start = @ticks_after(done, total)
+    spec exact_end = @ticks_after(done + weight_of(piece), total)
+    prove timebase.is_nearest(start, exact_start, total)
+    prove weight_of(words[..to]) == done + weight_of(piece)
+    prove timebase.is_nearest(end, exact_end, total)
+    proof plans.rounding_keeps_order(timebase, total, exact_start, start, exact_end, end)
     cues.push(Cue { reel: @reel, start, end, words: piece })
-    start = end
+    from = to
   }
 
   cues
