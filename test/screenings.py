@@ -61,6 +61,12 @@ class Screenings(unittest.TestCase):
         self.assertGreater(len(old), 2**20)
         self.assertEqual(cue_files(folder), {"reel-01.cue": old})
 
+    def test_a_line_of_millions_of_unclosed_codes_is_kept_as_text(self):
+        text = "{\\<" * 2_000_000
+        folder = run_command("codes", [(0, 9000, "<I>" + text)], 24, 24, [{"frames": 240}])
+        (cue,) = read_reel((folder / "reel-01.cue").read_bytes()).cues
+        self.assertTrue(cue.lines == [text])
+
     def test_every_time_in_the_longest_film_is_the_exact_one_rounded_once(self):
         caption_fps, projection_fps = Fraction(24_000, 1001), Fraction(37, 2)
         length, gap_start, gap_length = 28_801, 9_001, 333
