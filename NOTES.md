@@ -1,11 +1,7 @@
 # Notes
 
 ## Open questions
-- SPEC.md gives no layout for the private file, so the old writer in legacy/ defines one. Does the festival's machine read that layout?
-- A count of film frames wouldn't depend on the projection speed. So the subtitle machine is taken to count 24 frames a second by its own clock, restarted at each reel change. Is that right?
-- A caption doesn't say when each of its words is spoken. So one that loses only part of its footage keeps all of its words. Should it lose some?
-- The old writer took any line as a caption's number, and where a blank line was missing, it projected the next caption's number and times as text. The command refuses both, with the line. Does the festival have such files, which should still go through?
-- Chinese, Japanese and Thai lines aren't broken, even after 。 or at a wide space, and get a space between them when they're wrapped again. Should they be broken at punctuation, and joined with no space?
+- A word that's wider than the screen fits no cue, however its caption is split. It's taken to fit on a line by itself, so that the other parts still get their 20 frames. Should such a caption be split with no regard to time?
 
 ## Rules that must always hold
 1. Two cues are never on the screen at once.
@@ -18,6 +14,10 @@
 8. A reel that has footage and no cue is always reported, and no other reel is.
 
 ## Other rules
+- The old writer's layout, in legacy/cue_writer.py, is the one that the festival's machine reads.
+- The machine counts 24 frames a second by its own clock, from each reel's start.
+- A shortened caption keeps all of its words.
+- A bad caption number or a missing blank line is refused, with the line, though the old writer let both through.
 - Captions that overlap, are out of order or don't end after they start are refused, with the line. Which should give way is the translator's choice.
 - The exception is an overlap whose two times round to the same frame at 24 a second, which the old writer accepted. There the earlier caption ends when the later one starts.
 - Losing less than a millisecond of a caption doesn't count, since SubRip can't place a frame's edge more exactly. Running past the last reel counts as losing footage.
@@ -31,7 +31,7 @@
 - A cue that rounds to no frames is shown for one. If another cue needs that frame, the two become one cue, which is reported as joined, and both count as adjusted.
 - The translator's lines are kept if there are at most two and they fit. Otherwise each speaker starts a line, and breaks go by preference after a sentence, a clause or one of the translator's lines.
 - A new speaker is a translator's line whose first word starts with any kind of dash. Marks that can't be seen, such as those for right-to-left text, are kept, but don't hide a word's punctuation.
-- A word is whatever lies between spaces, and is never broken. So a long line in a script with no spaces is reported as too large.
+- A word is whatever lies between spaces, so text with no spaces isn't broken. Lines that are wrapped again are joined by a space.
 - The cues of a split caption share its time in proportion to their characters.
 - When a caption, or its share of one reel, is split to fit the screen, every part gets at least 20 frames, if any split into cues that fit allows it. Among those splits, breaks go by the same preference. If there's none, they go by that preference alone.
 - At a reel change, the words are shared in proportion to the time on each side, at a nearby break. A short caption, or one with little time on one side, may go whole to one reel.

@@ -38,6 +38,8 @@ The captions are a SubRip file in UTF-8, timed to a complete copy of the film. F
 | too large | A cue couldn't be made to fit two lines of the screen. |
 | no cues | A reel has footage and no cue, as when the captions file is empty or cut off. These lines come last, in reel order. |
 
+Lines are only broken at spaces. So a long line of Chinese, Japanese or Thai that has none isn't broken, and is reported as too large. When a caption's lines are wrapped again, they're joined by a space, in those languages too.
+
 The exit code is 0 if the files were saved, whatever the report says. It's 1 if the check through the old reader failed, 2 for bad input, and 3 if the files couldn't be saved, or were saved but the report couldn't be printed.
 
 ## What's proved
