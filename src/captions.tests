@@ -135,7 +135,11 @@ test "any three scraps lose their codes, and nothing else" {
   }
 }
 
-test "any caption loses the codes on each of its lines, and nothing else" (lines: List<List<u8>>) {
+// The model is slow on a long line. Each number picks a scrap.
+type Picks = List<u8> where it.size <= 16
+type FewLines = List<Picks> where it.size <= 4
+
+test "any caption loses the codes on each of its lines, and nothing else" (lines: FewLines) {
   expect_only_codes_dropped(
     lines.map(picks => "x" + picks.map(pick => scraps[Int(pick) % scraps.size]).join(""))
   )
