@@ -169,7 +169,7 @@ fn Showing.cues(self, words: [Word], timebase: Timebase, columns: Columns) -> Li
     prove weight_of(words[..to]) == done + weight_of(piece)
     prove timebase.is_nearest(end, exact_end, total)
     proof plans.rounding_keeps_order(timebase, total, exact_start, start, exact_end, end)
-    cues.push(Cue { reel: @reel, start, end, words: piece })
+    cues.push(Cue { reel: @reel, start, end, words: piece, is_continuation: at > 0 })
     from = to
   }
 

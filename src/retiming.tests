@@ -70,6 +70,24 @@ test "the parts of a long caption share its time, and each time is rounded once"
     == ["1 1..60 {sentence}", "1 60..120 {sentence}"]
 }
 
+// Every caption has the same number, and each is two sentences that need a cue apiece.
+fn continuations(times: [(Milliseconds, Milliseconds)]) -> List<Bool> {
+  words = words_of("Nobody has seen the boats since the storm began. ".repeat(2))
+  translation = times.map(((start, end)) => Caption { number: 1, start, end, words })
+  retime(translation, print_of(), 42).cues.map(cue => cue.is_continuation)
+}
+
+test "a cue is a continuation if it shares a caption with the one before it on its reel" {
+  expect continuations([(0, 4000), (4000, 8000)]) == [false, true, false, true]
+  expect continuations([(8000, 12_000)]) == [false, false]
+
+  // The first caption has no frames, so it joins the second one's first part.
+  expect continuations([(0, 10), (10, 4000)]) == [false, true]
+
+  // The first caption's second part has no frames, so it joins the second one's first part.
+  expect continuations([(0, 50), (50, 4000)]) == [false, true, true]
+}
+
 test "a caption may run past the last reel, but not start after it" {
   expect cues_of(print_of(), 29_000, 31_000, "The end") == ["3 216..240 The end"]
   expect cues_of(print_of(), 29_999, 31_000, "A sliver").is_empty()

@@ -2,8 +2,16 @@
 import ./captions { Word }
 
 // `reel` counts from 0, and `end` is the first frame after the cue. A joined cue was made from
-// several that needed the same frame.
-pub data Cue { reel: Size, start: Int, end: Int, words: List<Word>, is_joined: Bool = false }
+// several that needed the same frame. A continuation shares a caption with the cue before it on its
+// reel. The words can't tell us that, since captions' numbers may repeat.
+pub data Cue {
+  reel: Size,
+  start: Int,
+  end: Int,
+  words: List<Word>,
+  is_joined: Bool = false,
+  is_continuation: Bool = false,
+}
 
 // `sources` has, for each cue, the cues that were added to make it.
 pub type Schedule {
