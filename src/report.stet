@@ -25,7 +25,7 @@ spec fn is_too_brief(cue: Cue, speed: Int) -> Bool {
   frames < 20 or characters_in(cue.words) * 24 > frames * speed
 }
 
-fn frames_to_read(words: [Word], speed: CharactersPerSecond) -> Int {
+pub fn frames_to_read(words: [Word], speed: CharactersPerSecond) -> Int {
   max((characters_in(words) * machine_fps).ceil_div(speed), layout.min_frames)
 }
 
@@ -98,7 +98,7 @@ pub fn on_reading(cues: [Cue], columns: Columns, speed: CharactersPerSecond) -> 
   for cue in cues {
     if cue.is_joined { findings.push(:joined(cue)) }
     needed = frames_to_read(cue.words, speed)
-    if cue.end - cue.start < needed { findings.push(:too_brief(cue, needed)) }
+    if cue.length() < needed { findings.push(:too_brief(cue, needed)) }
     if not fits_screen(cue.words, columns) { findings.push(:too_large(cue)) }
   }
 
@@ -141,7 +141,7 @@ pub fn Finding.line(self) -> Text {
     :shortened(caption) => "shortened: caption {caption.number}: {line_text(caption.words)}"
     :joined(cue) => "joined: {locate(cue)}: {line_text(cue.words)}"
     :too_brief(cue, needed) => {
-      shortfall = "has {cue.end - cue.start} of the {needed} frames it needs"
+      shortfall = "has {cue.length()} of the {needed} frames it needs"
       "too brief: {locate(cue)}, {shortfall}: {line_text(cue.words)}"
     }
     :too_large(cue) => "too large: {locate(cue)}: {line_text(cue.words)}"

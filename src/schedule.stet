@@ -13,6 +13,8 @@ pub data Cue {
   is_continuation: Bool = false,
 }
 
+pub fn Cue.length(self) -> Int { @end - @start }
+
 // `sources` has, for each cue, the cues that were added to make it.
 pub type Schedule {
   pub readonly reel_frames: List<Int>,
@@ -79,6 +81,14 @@ pub spec fn words_in(cues: [Cue]) -> List<Word> { cues.flat_map(cue => cue.words
 pub spec fn Schedule.words(self) -> List<Word> { words_in(@cues) }
 
 pub fn Schedule.new(take reel_frames: List<Int>) -> Schedule { Schedule { reel_frames, cues: [] } }
+
+// Each of these cues already has frames of its own, so it's its own source.
+pub fn Schedule.of(take reel_frames: List<Int>, take cues: List<Cue>) -> Schedule {
+  proved require are_in_order(cues)
+  proved require every cue in cues { cue.fits(reel_frames) and cue.start < cue.end }
+
+  Schedule { sources: proof_only(cues.map(cue => [cue])), reel_frames, cues }
+}
 
 // Rounding can leave a very brief cue with no frames, and its words still have to be shown. So it's
 // given one frame, and cues that then need the same frame become one cue.
