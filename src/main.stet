@@ -9,18 +9,22 @@ import printf
 import system
 import ./captions { Caption }
 import ./layout
+import ./lengthening
 import ./prints { Print }
 import ./read_back { File }
 import ./report
 import ./retiming
 
 // The cue files that are saved are the ones that passed the check through the old reader. They were
-// checked against the schedule for the captions and the print that were read.
+// checked against the lengthened schedule for the captions and the print that were read.
 claim before save(_, cue_files, _) {
   any retiming.retime(translation, print, _) returned schedule {
     read_captions returned translation
       and read_print returned print
-      and read_back.checked_files(schedule, translation, print, _) returned cue_files
+      and any lengthening.lengthen(rounded, _, _) returned lengthened {
+        rounded == schedule
+          and read_back.checked_files(lengthened.schedule, translation, print, _) returned cue_files
+      }
   }
 }
 
@@ -33,6 +37,7 @@ data Options {
   out: cli.File,                                   // the folder to create
   columns: layout.Columns = 42,                    // the widest line that the screen can show
   reading_speed: report.CharactersPerSecond = 17,  // characters that can be read in a second
+  hold: lengthening.Allowance = 0,                 // frames that a too-brief cue may stay later
 }
 
 Options is cli.Cli { captions as "CAPTIONS", print as "PRINT", out as "OUT" }
@@ -92,10 +97,17 @@ fn run(options: Options) {
   // The report that's saved has a line for each finding about the cues that were checked.
   claim before save(_, cue_files, report_lines) {
     any read_back.checked_files(schedule, translation, print, columns) returned checked {
-      findings = report.on_footage(translation, print)
-        + report.on_reading(schedule.cues, columns, options.reading_speed)
-        + report.on_reels(schedule.cues, print)
-      checked == cue_files and report_lines == findings.map(finding => finding.line())
+      any lengthening.lengthen(_, hold, speed) returned lengthened {
+        findings = report.on_footage(translation, print)
+          + report.on_reading(schedule.cues, columns, options.reading_speed)
+          + report.on_lengthening(schedule.cues, lengthened.gains)
+          + report.on_reels(schedule.cues, print)
+        hold == options.hold
+          and speed == options.reading_speed
+          and schedule == lengthened.schedule
+          and checked == cue_files
+          and report_lines == findings.map(finding => finding.line())
+      }
     }
   }
 
@@ -103,16 +115,19 @@ fn run(options: Options) {
 
   translation = read_captions(options.captions)
   print = read_print(options.print)
-  schedule = retiming.retime(translation, print, options.columns) catch e {
+  rounded = retiming.retime(translation, print, options.columns) catch e {
     fail Failure.bad_input("caption {e.caption} starts after the last reel ends")
   }
 
+  lengthened = lengthening.lengthen(rounded, options.hold, options.reading_speed)
+  schedule = lengthened.schedule
   files = read_back.checked_files(schedule, translation, print, options.columns) catch e {
     fail Failure.failed_check("nothing was saved, because {e.message()}")
   }
 
   findings = report.on_footage(translation, print)
     + report.on_reading(schedule.cues, options.columns, options.reading_speed)
+    + report.on_lengthening(schedule.cues, lengthened.gains)
     + report.on_reels(schedule.cues, print)
   lines = findings.map(finding => finding.line())
 

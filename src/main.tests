@@ -110,14 +110,14 @@ test "a caption whose frames are all missing is left out, though its times were 
 }
 
 // Runs the command on a print at the old writer's speed, and returns the report that it saved.
-fn report_on(subrip: Str, reels: Str = `{"frames": 240}`) -> Text {
+fn report_on(subrip: Str, reels: Str = `{"frames": 240}`, options: Str = "") -> Text {
   write_file("c.srt", subrip)
   write_file(
     "p.json",
     `{"title": "T", "caption_fps": 24, "projection_fps": 24, "reels": [` + reels + "]}",
   )
 
-  result = run_command("c.srt p.json out")
+  result = run_command("{options} c.srt p.json out")
   expect result.exit_code == 0 and read_file("out/report.txt") == result.stdout
   result.stdout
 }
@@ -258,6 +258,34 @@ test "a break stays where it reads best if no split gives each part 20 frames" w
   })
 }
 
+test "--hold lengthens too-brief cues, and the report describes them as they're saved"
+    with scenarios {
+  with_tool(() => {
+    subrip = block(1, 1000, 1500, "Only me.")
+      + block(2, 3000, 5000, "Come inside.")
+      + block(3, 6000, 7000, "Nobody has seen them since the storm.")
+    expect report_on(subrip, options: "--hold 24") == """
+      too brief: caption 3, reel 1, frame 144, has 48 of the 53 frames it needs: Nobody has seen them since the storm.
+      lengthened: caption 1, reel 1, frame 24, from 12 to 20 frames: Only me.
+      lengthened: caption 3, reel 1, frame 144, from 24 to 48 frames: Nobody has seen them since the storm.
+
+      """
+    expect first_reels_cues() == [
+      "CUE 000024 000043 Only me.",
+      "CUE 000072 000119 Come inside.",
+      "CUE 000144 000191 Nobody has seen them since the storm.",
+    ]
+  })
+}
+
+test "two captions with the same number aren't a group" with scenarios {
+  with_tool(() => {
+    subrip = block(1, 1000, 1500, "Only me.") + block(1, 1500, 3000, "Come inside.")
+    expect report_on(subrip, options: "--hold 24")
+      == "too brief: caption 1, reel 1, frame 24, has 12 of the 20 frames it needs: Only me.\n"
+  })
+}
+
 test "a caption can't send commands to the terminal through the report" with scenarios {
   with_tool(() => {
     write_file("c.srt", "3\n00:01:01,000 --> 00:01:03,000\n\u{9b}2J")
@@ -283,6 +311,20 @@ test "bad input is refused, and nothing is saved" with scenarios {
 
     write_file("p.json", example_print.replace("1500,", "14990,"))
     expect_refusal("c.srt p.json out", 2, `p.json: "reels[0]": has missing footage past its end`)
+  })
+}
+
+test "an allowance has to be a whole number from 0 to 240" with scenarios {
+  option = "hold"
+  with_tool(() => {
+    for bad in ["241", "-1", "1.5", "1e1", "0x10", "six", "", "99999999999999999999"] {
+      result = run_command("--{option}={bad} c.srt p.json out")
+      expect result.exit_code == 2 and result.stdout == "" and result.stderr.contains(option)
+      expect read_file("out/report.txt") is none
+    }
+
+    expect run_command("--{option} 240 c.srt p.json most").stdout.contains("lengthened: ")
+    expect run_command("--{option} 0 c.srt p.json least") == run_command("c.srt p.json out")
   })
 }
 

@@ -16,6 +16,7 @@ pub type Finding =
   | joined(Cue)
   | too_brief(Cue, needed: Int)
   | too_large(Cue)
+  | lengthened(Cue, gain: Int)
   | no_cues(reel: Size)
 
 fn characters_in(words: [Word]) -> Int { unicode.grapheme_count(line_text(words)) }
@@ -87,7 +88,7 @@ pub fn on_reading(cues: [Cue], columns: Columns, speed: CharactersPerSecond) -> 
   // No other cue is called too brief, and nothing is said here of a caption's footage or a reel.
   claim every finding in result {
     match finding {
-      :missing(_) | :shortened(_) | :no_cues(_) => false
+      :missing(_) | :shortened(_) | :lengthened(_, _) | :no_cues(_) => false
       :joined(cue) => cues.has(cue) and cue.is_joined
       :too_brief(cue, _) => cues.has(cue) and is_too_brief(cue, speed)
       :too_large(cue) => cues.has(cue)
@@ -100,6 +101,18 @@ pub fn on_reading(cues: [Cue], columns: Columns, speed: CharactersPerSecond) -> 
     needed = frames_to_read(cue.words, speed)
     if cue.length() < needed { findings.push(:too_brief(cue, needed)) }
     if not fits_screen(cue.words, columns) { findings.push(:too_large(cue)) }
+  }
+
+  findings
+}
+
+// `gains` has the frames that each cue gained.
+pub fn on_lengthening(cues: [Cue], gains: [Int]) -> List<Finding> {
+  require gains.size == cues.size
+
+  var findings = List<Finding>()
+  for at, cue in cues {
+    if gains[at] > 0 { findings.push(:lengthened(cue, gains[at])) }
   }
 
   findings
@@ -145,6 +158,10 @@ pub fn Finding.line(self) -> Text {
       "too brief: {locate(cue)}, {shortfall}: {line_text(cue.words)}"
     }
     :too_large(cue) => "too large: {locate(cue)}: {line_text(cue.words)}"
+    :lengthened(cue, gain) => {
+      change = "from {cue.length() - gain} to {cue.length()} frames"
+      "lengthened: {locate(cue)}, {change}: {line_text(cue.words)}"
+    }
     :no_cues(reel) => "no cues: reel {reel + 1}"
   }
 }
