@@ -111,3 +111,10 @@ pub fn Reel.length(self) -> Int {
 
   @surviving.sum(stretch => stretch.length())
 }
+
+// Returns how much of this reel has been projected at each splice. Its two ends count as splices.
+pub fn Reel.splices(self) -> List<Int> {
+  var splices: List<Int> = [0]
+  for at, stretch in @surviving { splices.push(splices[at] + stretch.length()) }
+  splices
+}

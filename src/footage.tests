@@ -13,4 +13,9 @@ test "a reel matches one that's counted a tick at a time" (drafts: List<Draft>, 
   expect reel.length() == left.size
   expect reel.projected_by(span.start) == left.count(tick => tick < span.start)
   expect reel.shows(span) == left.any(tick => span.start <= tick < span.end)
+
+  lacking = List.filled_by(40, tick => tick).filter(tick => not left.has(tick))
+  var splices = lacking.map(lost => Int(left.count(tick => tick < lost)))
+  splices.dedup()
+  expect reel.splices() == splices
 }

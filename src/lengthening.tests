@@ -7,9 +7,14 @@ fn cue(start: Int, end: Int, reel: Size = 0) -> Cue {
 
 fn part_two(start: Int, end: Int) -> Cue { Cue { ..cue(start, end), is_continuation: true } }
 
-// Returns the cues' new times, on two reels of 100 frames.
-fn times_after(cues: [Cue], hold: Allowance) -> Text {
-  lengthened = lengthen(Schedule.of([100, 100], cues), hold, 17)
+// Returns the cues' new times, on two reels of 100 frames. The second has a splice at 50.5 frames,
+// which is on frame 51.
+fn times_after(cues: [Cue], hold: Allowance = 0, lead: Allowance = 0) -> Text {
+  print = prints.parse("""
+    \{"title": "T", "caption_fps": 48, "projection_fps": 48,
+     "reels": [\{"frames": 200}, \{"frames": 230, "missing": [\{"from": 101, "frames": 30}]}]}
+    """)
+  lengthened = lengthen(Schedule.of([100, 100], cues), print, Limits { hold, lead }, 17)
   for at, moved in lengthened.schedule.cues {
     expect lengthened.gains[at] == moved.length() - cues[at].length()
   }
@@ -40,4 +45,33 @@ test "a group's gain goes to its too-brief cues, earliest first, and the others 
   expect times_after(group, hold: 3) == "0..18 18..48 48..58"
   expect times_after(group, hold: 8) == "0..20 20..50 50..63"
   expect times_after(group, hold: 24) == "0..20 20..50 50..70"
+}
+
+test "a cue comes earlier only for what holding didn't give it, up to the limit" {
+  expect times_after([cue(10, 22)], hold: 8, lead: 6) == "10..30"
+  expect times_after([cue(10, 22)], hold: 5, lead: 6) == "7..27"
+  expect times_after([cue(10, 22)], lead: 6) == "4..22"
+  expect times_after([cue(10, 40), part_two(40, 50)], lead: 6) == "4..34 34..50"
+}
+
+test "leading leaves two empty frames after the previous group, or any fewer that there were" {
+  expect times_after([cue(0, 20), cue(23, 30)], lead: 6) == "0..20 22..30"
+  start = each(20, 21, 22)
+  expect times_after([cue(0, 20), cue(start, 30)], lead: 6) == "0..20 {start}..30"
+}
+
+test "where two groups want the same frames, the earlier has them" {
+  expect times_after([cue(70, 80), cue(90, 100)], hold: 24, lead: 6) == "68..88 90..100"
+  expect times_after([cue(70, 80), cue(90, 100)], hold: 5, lead: 6) == "65..85 87..100"
+}
+
+test "a cue may come at its reel's first frame, whatever the previous reel has" {
+  expect times_after([cue(70, 100), cue(3, 10, reel: 1)], lead: 6) == "70..100 0..10"
+}
+
+test "a group may be held past a splice, but never leads across one" {
+  expect times_after([cue(40, 50, reel: 1)], hold: 24) == "40..60"
+  expect times_after([cue(each(51, 52, 57), 60, reel: 1)], lead: 6) == "51..60"
+  expect times_after([cue(50, 60, reel: 1)], lead: 6) == "44..60"
+  expect times_after([cue(52, 60)], lead: 6) == "46..60"
 }

@@ -21,8 +21,9 @@ claim before save(_, cue_files, _) {
   any retiming.retime(translation, print, _) returned schedule {
     read_captions returned translation
       and read_print returned print
-      and any lengthening.lengthen(rounded, _, _) returned lengthened {
+      and any lengthening.lengthen(rounded, spliced, _, _) returned lengthened {
         rounded == schedule
+          and spliced == print
           and read_back.checked_files(lengthened.schedule, translation, print, _) returned cue_files
       }
   }
@@ -38,6 +39,7 @@ data Options {
   columns: layout.Columns = 42,                    // the widest line that the screen can show
   reading_speed: report.CharactersPerSecond = 17,  // characters that can be read in a second
   hold: lengthening.Allowance = 0,                 // frames that a too-brief cue may stay later
+  lead: lengthening.Allowance = 0,                 // frames that a too-brief cue may come earlier
 }
 
 Options is cli.Cli { captions as "CAPTIONS", print as "PRINT", out as "OUT" }
@@ -97,12 +99,13 @@ fn run(options: Options) {
   // The report that's saved has a line for each finding about the cues that were checked.
   claim before save(_, cue_files, report_lines) {
     any read_back.checked_files(schedule, translation, print, columns) returned checked {
-      any lengthening.lengthen(_, hold, speed) returned lengthened {
+      any lengthening.lengthen(_, _, limits, speed) returned lengthened {
         findings = report.on_footage(translation, print)
           + report.on_reading(schedule.cues, columns, options.reading_speed)
           + report.on_lengthening(schedule.cues, lengthened.gains)
           + report.on_reels(schedule.cues, print)
-        hold == options.hold
+        limits.hold == options.hold
+          and limits.lead == options.lead
           and speed == options.reading_speed
           and schedule == lengthened.schedule
           and checked == cue_files
@@ -119,7 +122,8 @@ fn run(options: Options) {
     fail Failure.bad_input("caption {e.caption} starts after the last reel ends")
   }
 
-  lengthened = lengthening.lengthen(rounded, options.hold, options.reading_speed)
+  limits = lengthening.Limits { hold: options.hold, lead: options.lead }
+  lengthened = lengthening.lengthen(rounded, print, limits, options.reading_speed)
   schedule = lengthened.schedule
   files = read_back.checked_files(schedule, translation, print, options.columns) catch e {
     fail Failure.failed_check("nothing was saved, because {e.message()}")

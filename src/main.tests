@@ -278,6 +278,103 @@ test "--hold lengthens too-brief cues, and the report describes them as they're 
   })
 }
 
+const good_start = "--hold 24 --lead 6"
+
+test "--lead has only the frames that the cue before didn't hold" with scenarios {
+  with_tool(() => {
+    subrip = block(1, 1000, 1500, "Who is there?")
+      + block(2, 2000, 2500, "Only me.")
+      + block(3, 2500, 4000, "Come inside.")
+    expect report_on(subrip, options: good_start) == """
+      too brief: caption 2, reel 1, frame 46, has 14 of the 20 frames it needs: Only me.
+      lengthened: caption 1, reel 1, frame 24, from 12 to 20 frames: Who is there?
+      lengthened: caption 2, reel 1, frame 46, from 12 to 14 frames: Only me.
+
+      """
+  })
+}
+
+test "lengthening stops at a reel change, and its lines come before those of empty reels"
+    with scenarios {
+  with_tool(() => {
+    subrip = block(1, 9375, 9875, "Who is there?")
+      + block(2, 10_125, 10_625, "Only me.")
+      + block(3, 10_750, 12_000, "Come inside.")
+    reels = `{"frames": 240}, {"frames": 240}, {"frames": 240}`
+    expect report_on(subrip, reels, good_start) == """
+      too brief: caption 2, reel 2, frame 0, has 16 of the 20 frames it needs: Only me.
+      lengthened: caption 1, reel 1, frame 220, from 12 to 20 frames: Who is there?
+      lengthened: caption 2, reel 2, frame 0, from 12 to 16 frames: Only me.
+      no cues: reel 3
+
+      """
+  })
+}
+
+test "a cue is held past a splice, and doesn't come before one" with scenarios {
+  with_tool(() => {
+    subrip = block(1, 1000, 3000, "Light the lamp.")
+      + block(2, 10_125, 10_625, "Only me.")
+      + block(3, 10_625, 12_000, "Come inside.")
+    reel = `{"frames": 480, "missing": [{"from": 36, "frames": 60}, {"from": 192, "frames": 48}]}`
+    expect report_on(subrip, reel, good_start) == """
+      shortened: caption 1: Light the lamp.
+      too brief: caption 2, reel 1, frame 132, has 15 of the 20 frames it needs: Only me.
+      lengthened: caption 1, reel 1, frame 24, from 12 to 22 frames: Light the lamp.
+      lengthened: caption 2, reel 1, frame 132, from 12 to 15 frames: Only me.
+
+      """
+  })
+}
+
+test "the parts of a split share what they gain, earliest first" with scenarios {
+  with_tool(() => {
+    expect report_on(block(1, 1000, 2500, "No. {after_no}"), options: good_start) == """
+      too brief: caption 1, reel 1, frame 38, has 46 of the 111 frames it needs: {after_no}
+      lengthened: caption 1, reel 1, frame 18, from 2 to 20 frames: No.
+      lengthened: caption 1, reel 1, frame 38, from 34 to 46 frames: {after_no}
+
+      """
+  })
+}
+
+test "a part that only slid is saved where it slid to, and isn't reported" with scenarios {
+  with_tool(() => {
+    subrip = block(1, 1000, 2500, "No. {after_no}")
+      + block(2, 3500, 4000, "Only me.")
+      + block(3, 4000, 6000, "Come inside.")
+    expect report_on(subrip, options: "{good_start} --reading-speed 60") == """
+      too brief: caption 2, reel 1, frame 80, has 16 of the 20 frames it needs: Only me.
+      lengthened: caption 1, reel 1, frame 24, from 2 to 20 frames: No.
+      lengthened: caption 2, reel 1, frame 80, from 12 to 16 frames: Only me.
+
+      """
+    expect first_reels_cues()[1].starts_with("CUE 000044 000077 We should")
+  })
+}
+
+test "a joined cue is lengthened, and reported at its new first frame" with scenarios {
+  with_tool(() => {
+    write_file(
+      "p.json",
+      `{"title": "T", "caption_fps": 24, "projection_fps": 25, "reels": [{"frames": 240}]}`,
+    )
+    write_file(
+      "c.srt",
+      block(1, 1000, 3200, "Nobody has seen them since the storm.")
+        + block(2, 7990, 8000, "Oh!")
+        + block(3, 8000, 8500, "What?"),
+    )
+
+    expect run_command("--lead 12 c.srt p.json out").stdout == """
+      joined: caption 2+3, reel 1, frame 176: Oh! What?
+      lengthened: caption 1, reel 1, frame 21, from 51 to 53 frames: Nobody has seen them since the storm.
+      lengthened: caption 2+3, reel 1, frame 176, from 12 to 20 frames: Oh! What?
+
+      """
+  })
+}
+
 test "two captions with the same number aren't a group" with scenarios {
   with_tool(() => {
     subrip = block(1, 1000, 1500, "Only me.") + block(1, 1500, 3000, "Come inside.")
@@ -315,8 +412,9 @@ test "bad input is refused, and nothing is saved" with scenarios {
 }
 
 test "an allowance has to be a whole number from 0 to 240" with scenarios {
-  option = "hold"
+  option = each("hold", "lead")
   with_tool(() => {
+    write_file("c.srt", block(1, 1000, 1500, "Only me."))
     for bad in ["241", "-1", "1.5", "1e1", "0x10", "six", "", "99999999999999999999"] {
       result = run_command("--{option}={bad} c.srt p.json out")
       expect result.exit_code == 2 and result.stdout == "" and result.stderr.contains(option)
