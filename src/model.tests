@@ -1,14 +1,17 @@
 // Compares generated screenings, from the input text to what the old reader finds, with a model
 // that walks the film a frame at a time. The model shares no code with the program. It takes only
 // the choice of breaks from the output, and works out each word's time for itself.
+import unicode
 import ./captions
 import ./cue_file { CueFile }
+import ./lengthening { Limits }
 import ./old_reader { OldReader }
 import ./prints { Print }
 import ./read_back
 import ./report
 import ./retiming
 import ./samples { Tokens, block, text_of }
+import ./schedule { Cue }
 
 table Fps | frames: Int | seconds: Int {
   sound   | 24          | 1
@@ -252,4 +255,150 @@ test "a caption that was timed to frames is judged by whether the print has thos
       })
     }
   }
+}
+
+// The model of lengthening starts from the rounded cues, and grows each group a frame at a time. It
+// finds the groups by their captions' numbers, so those have to differ.
+data ModelGroup { cues: List<Cue>, start: Int, end: Int, shortfall: Int }
+
+fn frames_short(cue: Cue, speed: Int) -> Int {
+  characters = unicode.grapheme_count(cue.words.map(word => word.text).join(" "))
+  var frames = cue.end - cue.start
+  while frames < 20 or frames * speed < characters * 24 { frames += 1 }
+  frames - (cue.end - cue.start)
+}
+
+fn share_a_caption(cue: Cue, other: Cue) -> Bool {
+  cue.words.any(word => other.words.any(each => each.caption == word.caption))
+}
+
+fn groups_of(cues: [Cue], speed: Int) -> List<ModelGroup> {
+  var groups = List<ModelGroup>()
+  for cue in cues {
+    if not groups.any(group => group.cues.any(other => share_a_caption(cue, other))) {
+      groups.push(ModelGroup { cues: [], start: cue.start, end: cue.start, shortfall: 0 })
+    }
+
+    edit group = groups[groups.size - 1]
+    group.cues.push(cue)
+    group.end = cue.end
+    group.shortfall += frames_short(cue, speed)
+  }
+
+  groups
+}
+
+fn Film.splices_on(self, reel: ModelReel) -> List<Int> {
+  var splices = List<Int>(), shown = 0
+  for is_present in reel.is_present {
+    if is_present { shown += 1 } else { splices.push(@machine_frame(shown * @parts_per_frame())) }
+  }
+
+  splices
+}
+
+// Says that none of the groups is on the frame, or within two of it.
+fn is_clear(frame: Int, groups: [ModelGroup]) -> Bool {
+  not groups.any(group => group.start - 2 <= frame < group.end + 2)
+}
+
+fn grow(edit groups: List<ModelGroup>, frames: Int, splices: [Int], limits: Limits) {
+  for at in 0..groups.size {
+    for _ in 0..limits.hold {
+      end = groups[at].end
+      if groups[at].shortfall == 0 or end == frames or not is_clear(end, groups[at + 1..]) { break }
+      groups[at].end += 1
+      groups[at].shortfall -= 1
+    }
+  }
+
+  for at in 0..groups.size {
+    for _ in 0..limits.lead {
+      start = groups[at].start
+      if groups[at].shortfall == 0 or start == 0 or splices.has(start) { break }
+      if not is_clear(start - 1, groups[..at]) { break }
+      groups[at].start -= 1
+      groups[at].shortfall -= 1
+    }
+  }
+}
+
+// Returns the start and end of each cue, once the group's gain is shared out.
+fn ModelGroup.times(self, speed: Int) -> List<(Int, Int)> {
+  var times = List<(Int, Int)>(), start = @start
+  var spare = @end - @start - @cues.sum(cue => cue.end - cue.start)
+  for cue in @cues {
+    gain = min(spare, frames_short(cue, speed))
+    end = start + cue.end - cue.start + gain
+    times.push((start, end))
+    spare -= gain
+    start = end
+  }
+
+  times
+}
+
+// Most of these are too brief, and some have no frames, so they're joined.
+table Pace | ms_per_unit: Int {
+  flash    | 1
+  hurried  | 20
+  relaxed  | 100
+}
+
+type FewTokens = Tokens where it.size <= 6
+data HurriedDraft { pause: Few, is_apart: Bool, extra: Few, pace: Pace, tokens: FewTokens }
+type Speed = Int where 5 <= it <= 60
+
+test "lengthening matches a model that grows each group a frame at a time" (
+  caption_drafts: List<HurriedDraft>,
+  reel_drafts: List<ReelDraft>,
+  projection: Fps,
+  limits: Limits,
+  speed: Speed,
+  is_narrow: Bool,
+) {
+  // The program is given captions that all have the same number.
+  var numbered = "", subrip = "", time = 0
+  for index, draft in caption_drafts {
+    start = time + draft.pause * if draft.is_apart { 20 } else { 1 }
+    time = start + 1 + draft.extra * draft.pace.ms_per_unit
+    numbered.add(block(index, start, time, text_of(draft.tokens)))
+    subrip.add(block(1, start, time, text_of(draft.tokens)))
+  }
+
+  var film = Film { captions: :pal, projection, reels: [] }
+  for draft in reel_drafts {
+    losses = draft.losses.map(loss => LossDraft { ..loss, extra: loss.extra % 8 })
+    film.add_reel(1 + 2 * draft.extra, losses)
+  }
+
+  film.add_reel(max(time / 40 + 1 - film.frame_count(), 1), [])
+  print = prints.parse(film.inspection())
+  columns = if is_narrow { 10 } else { 42 }
+  rounded = retiming.retime(captions.parse(numbered), print, columns)
+
+  var expected = List<(Int, Int)>()
+  for index, reel in film.reels {
+    var groups = groups_of(rounded.cues.filter(cue => cue.reel == index), speed)
+    grow(edit groups, rounded.reel_frames[index], film.splices_on(reel), limits)
+    for group in groups { expected.append(group.times(speed)) }
+  }
+
+  parsed = captions.parse(subrip)
+  lengthened = lengthening.lengthen(retiming.retime(parsed, print, columns), print, limits, speed)
+  files = read_back.checked_files(lengthened.schedule, parsed, print, columns)
+  records = files.flat_map(file => OldReader.read_reel(file.contents).records)
+  expect records.map(record => (record.first, record.last + 1)) == expected
+
+  var lines = List<Text>()
+  for at, (start, end) in expected {
+    cue = rounded.cues[at]
+    if end - start == cue.end - cue.start { continue }
+    place = "caption 1, reel {cue.reel + 1}, frame {start}"
+    change = "from {cue.end - cue.start} to {end - start} frames"
+    lines.push("lengthened: {place}, {change}: {cue.words.map(word => word.text).join(" ")}")
+  }
+
+  findings = report.on_lengthening(lengthened.schedule.cues, lengthened.gains)
+  expect findings.map(finding => finding.line()) == lines
 }
