@@ -4,6 +4,7 @@
 import unicode
 import ./captions
 import ./cue_file { CueFile }
+import ./layout
 import ./lengthening { Limits }
 import ./old_reader { OldReader }
 import ./prints { Print }
@@ -338,43 +339,21 @@ fn ModelGroup.times(self, speed: Int) -> List<(Int, Int)> {
   times
 }
 
-// Most of these are too brief, and some have no frames, so they're joined.
-table Pace | ms_per_unit: Int {
-  flash    | 1
-  hurried  | 20
-  relaxed  | 100
-}
-
-type FewTokens = Tokens where it.size <= 6
-data HurriedDraft { pause: Few, is_apart: Bool, extra: Few, pace: Pace, tokens: FewTokens }
-type Speed = Int where 5 <= it <= 60
-
-test "lengthening matches a model that grows each group a frame at a time" (
-  caption_drafts: List<HurriedDraft>,
-  reel_drafts: List<ReelDraft>,
-  projection: Fps,
+fn expect_lengthening(
+  film: Film,
+  translation: [ModelCaption],
+  columns: layout.Columns,
   limits: Limits,
-  speed: Speed,
-  is_narrow: Bool,
+  speed: report.CharactersPerSecond,
 ) {
   // The program is given captions that all have the same number.
-  var numbered = "", subrip = "", time = 0
-  for index, draft in caption_drafts {
-    start = time + draft.pause * if draft.is_apart { 20 } else { 1 }
-    time = start + 1 + draft.extra * draft.pace.ms_per_unit
-    numbered.add(block(index, start, time, text_of(draft.tokens)))
-    subrip.add(block(1, start, time, text_of(draft.tokens)))
+  var numbered = "", subrip = ""
+  for index, caption in translation {
+    numbered.add(block(index, caption.start, caption.end, caption.text))
+    subrip.add(block(1, caption.start, caption.end, caption.text))
   }
 
-  var film = Film { captions: :pal, projection, reels: [] }
-  for draft in reel_drafts {
-    losses = draft.losses.map(loss => LossDraft { ..loss, extra: loss.extra % 8 })
-    film.add_reel(1 + 2 * draft.extra, losses)
-  }
-
-  film.add_reel(max(time / 40 + 1 - film.frame_count(), 1), [])
   print = prints.parse(film.inspection())
-  columns = if is_narrow { 10 } else { 42 }
   rounded = retiming.retime(captions.parse(numbered), print, columns)
 
   var expected = List<(Int, Int)>()
@@ -401,4 +380,54 @@ test "lengthening matches a model that grows each group a frame at a time" (
 
   findings = report.on_lengthening(lengthened.schedule.cues, lengthened.gains)
   expect findings.map(finding => finding.line()) == lines
+}
+
+// Most of these are too brief, and some have no frames, so they're joined.
+table Pace | ms_per_unit: Int {
+  flash    | 1
+  hurried  | 20
+  relaxed  | 100
+}
+
+type FewTokens = Tokens where it.size <= 6
+
+data HurriedDraft {
+  pause: Few,
+  is_apart: Bool,
+  extra: Few,
+  pace: Pace,
+  tokens: FewTokens,
+  is_long: Bool,
+}
+
+type Speed = Int where 5 <= it <= 60
+
+test "lengthening matches a model that grows each group a frame at a time" (
+  caption_drafts: List<HurriedDraft>,
+  reel_drafts: List<ReelDraft>,
+  projection: Fps,
+  limits: Limits,
+  speed: Speed,
+) {
+  var translation = List<ModelCaption>(), time = 0
+  for draft in caption_drafts {
+    start = time + draft.pause * if draft.is_apart { 20 } else { 1 }
+    time = start + 1 + draft.extra * draft.pace.ms_per_unit
+    text = text_of(draft.tokens) + if draft.is_long { " Oh. I see it now, a sail." } else { "" }
+    translation.push(ModelCaption { start, end: time, text })
+  }
+
+  var film = Film { captions: :pal, projection, reels: [] }
+  for draft in reel_drafts {
+    losses = draft.losses.map(loss => LossDraft { ..loss, extra: loss.extra % 8 })
+    film.add_reel(1 + 2 * draft.extra, losses)
+  }
+
+  film.add_reel(max(time / 40 + 1 - film.frame_count(), 1), [])
+
+  // The narrowest screen splits a long caption into four parts or more.
+  for columns in [1, 10, 42] {
+    expect_lengthening(film, translation, columns, limits, speed)
+    expect_lengthening(film, translation, columns, Limits { hold: 24, lead: 6 }, speed)
+  }
 }
