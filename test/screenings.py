@@ -25,7 +25,7 @@ def timestamp(ms):
     return "%02d:%02d:%02d,%03d" % (ms // HOUR, ms // 60_000 % 60, ms // 1000 % 60, ms % 1000)
 
 
-def run_command(name, captions, caption_fps, projection_fps, reels, newline="\n"):
+def run_command(name, captions, caption_fps, projection_fps, reels, newline="\n", options=()):
     """Returns the folder that the command saved."""
     blocks = (
         f"{number}\n{timestamp(start)} --> {timestamp(end)}\n{text}\n\n"
@@ -34,7 +34,7 @@ def run_command(name, captions, caption_fps, projection_fps, reels, newline="\n"
     rates = {"caption_fps": str(caption_fps), "projection_fps": str(projection_fps)}
     Path(f"{name}.srt").write_text("".join(blocks), encoding="utf-8", newline=newline)
     Path(f"{name}.json").write_text(json.dumps({"title": name, **rates, "reels": reels}))
-    command = [os.environ["PROGRAM"], f"{name}.srt", f"{name}.json", name]
+    command = [os.environ["PROGRAM"], *options, f"{name}.srt", f"{name}.json", name]
     subprocess.run(command, check=True, stdout=subprocess.DEVNULL, timeout=120)
     return Path(name)
 
@@ -112,4 +112,5 @@ class Screenings(unittest.TestCase):
         self.assertIsNone(next(cues, None))
 
 
-unittest.main()
+if __name__ == "__main__":
+    unittest.main()
