@@ -114,7 +114,18 @@ pub fn Reel.length(self) -> Int {
 
 // Returns how much of this reel has been projected at each splice. Its two ends count as splices.
 pub fn Reel.splices(self) -> List<Int> {
+  claim every tick: Int { @has(tick) or result.has(@ticks_before(tick)) } by {
+    stretches_count_ticks(self, tick)
+    gap_follows_whole_stretches(@surviving, tick)
+  }
+
   var splices: List<Int> = [0]
-  for at, stretch in @surviving { splices.push(splices[at] + stretch.length()) }
+  for at, stretch in @surviving {
+    invariant splices.size == at + 1
+    invariant every count in 0..at + 1 { splices[count] == length_of(@surviving[..count]) }
+
+    splices.push(splices[at] + stretch.length())
+  }
+
   splices
 }

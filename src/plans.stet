@@ -57,12 +57,19 @@ pub spec fn words_to_show(caption: Caption, print: Print) -> List<Word> {
 }
 
 // If a reel has any of the cues, it has some of the span, and they last for as long as that does.
+// Each but the first is a continuation.
 pub spec fn fill_showing(cues: [Cue], span: Span, index: Int, print: Print) -> Bool {
   reel = print.reels.get(index) else return false
   start = reel.ticks_before(span.start)
   end = reel.ticks_before(span.end)
   cues.is_empty()
-    or (start < end and share_time(cues, start, end, weight_of(words_in(cues)), print.timebase))
+    or (start < end
+      and share_time(cues, start, end, weight_of(words_in(cues)), print.timebase)
+      and are_one_group(cues))
+}
+
+pub spec fn are_one_group(cues: [Cue]) -> Bool {
+  every at, cue in cues { cue.is_continuation == (at > 0) }
 }
 
 // The cues share the ticks from `start` to `end` by weight, and each of their times is the exact

@@ -21,7 +21,7 @@ pub type Finding =
 
 fn characters_in(words: [Word]) -> Int { unicode.grapheme_count(line_text(words)) }
 
-spec fn is_too_brief(cue: Cue, speed: Int) -> Bool {
+pub spec fn is_too_brief(cue: Cue, speed: Int) -> Bool {
   frames = cue.end - cue.start
   frames < 20 or characters_in(cue.words) * 24 > frames * speed
 }
@@ -108,7 +108,16 @@ pub fn on_reading(cues: [Cue], columns: Columns, speed: CharactersPerSecond) -> 
 
 // `gains` has the frames that each cue gained.
 pub fn on_lengthening(cues: [Cue], gains: [Int]) -> List<Finding> {
-  require gains.size == cues.size
+  proved require gains.size == cues.size
+
+  // Every cue that gained frames is listed, with its gain, and nothing else is.
+  claim every at, cue in cues {
+    if gains[at] > 0 { result.has(:lengthened(cue, gains[at])) }
+  }
+
+  claim every finding in result {
+    any at, cue in cues { gains[at] > 0 and finding == :lengthened(cue, gains[at]) }
+  }
 
   var findings = List<Finding>()
   for at, cue in cues {

@@ -142,7 +142,7 @@ fn Showing.cues(self, words: [Word], timebase: Timebase, columns: Columns) -> Li
   proved require @start < @end
   claim words_in(result) == words
   claim every cue in result { cue.reel == @reel }
-  claim are_in_order(result)
+  claim are_in_order(result) and plans.are_one_group(result)
   claim share_time(result, @start, @end, weight_of(words), timebase)
 
   if words.is_empty() { return [] }
@@ -155,6 +155,7 @@ fn Showing.cues(self, words: [Word], timebase: Timebase, columns: Columns) -> Li
     invariant words_in(cues) == layout.joined(pieces[..at])
     invariant 0 <= from <= words.size and words_in(cues) == words[..from]
     invariant every cue in cues { cue.reel == @reel }
+    invariant cues.size == at and plans.are_one_group(cues)
     invariant share_time(cues, @start, @end, total, timebase)
     invariant are_in_order(cues) and every cue in cues { cue.end <= frames[from] }
 

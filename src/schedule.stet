@@ -50,6 +50,8 @@ pub spec fn is_over_before(cue: Cue, later: Cue) -> Bool {
 spec fn Cue.is_made_of(self, sources: [Cue], reel_frames: Int) -> Bool {
   @words == words_in(sources)
     and (@is_joined or sources.size == 1)
+    and sources.first() is some(first)
+    and @is_continuation == first.is_continuation
     and every source in sources { @is_in_time_for(source, reel_frames) }
     and any source in sources { source.start < source.end or @end == @start + 1 }
 }
