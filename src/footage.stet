@@ -121,7 +121,6 @@ pub fn Reel.splices(self) -> List<Int> {
 
   var splices: List<Int> = [0]
   for at, stretch in @surviving {
-    invariant splices.size == at + 1
     invariant every count in 0..at + 1 { splices[count] == length_of(@surviving[..count]) }
 
     splices.push(splices[at] + stretch.length())

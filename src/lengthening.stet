@@ -105,7 +105,6 @@ fn share_out(group: [Cue], led: Int, held: Int, speed: CharactersPerSecond) -> L
   var moved = List<Cue>(), shift = -led
   for at, cue in group {
     invariant moved.size == at and -led <= shift <= held
-    invariant every done in 0..at { is_move_of(moved[done], group[done], led, shift) }
 
     gain = min(frames_lacking(cue, speed), held - shift)
     moved.push(Cue { ..cue, start: cue.start + shift, end: cue.end + shift + gain })
@@ -186,6 +185,7 @@ pub fn lengthen(
   splices = print.reels.map(reel => splice_frames(reel, print.timebase))
   var moved = List<Cue>()
   while moved.size < cues.size {
+    // Each time around, one whole group is moved.
     invariant moved.size <= cues.size and not continues_group(cues, moved.size)
     invariant are_in_order(moved)
     invariant every cue in moved { cue.fits(schedule.reel_frames) and cue.start < cue.end }

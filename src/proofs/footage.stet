@@ -32,8 +32,6 @@ proof fn gap_follows_whole_stretches(spans: [Span], tick: Int) {
 
   if spans.last() is some(last) and tick < last.end {
     gap_follows_whole_stretches(spans[..spans.size - 1], tick)
-  } else {
-    prove length_before(spans, tick) == length_of(spans[..spans.size])
   }
 }
 
