@@ -1,6 +1,6 @@
 # Festival Subtitle Cue Writer
 
-`cuewriter` retimes a translator's captions for the print that will be projected, and writes a cue file for each reel. It adjusts for projection speed and missing footage, divides captions at reel changes, splits long ones at sensible breaks, and lists those that are too brief to read.
+`cuewriter` retimes a translator's captions for the print that will be projected, and writes a cue file for each reel. It adjusts for projection speed and missing footage, divides captions at reel changes, splits long ones at sensible breaks, and lists those that are too brief to read. It can also give those the empty screen around them.
 
 It replaces legacy/cue_writer.py, which describes the cue file. It calls the old reader, legacy/cue_reader.py, to check every file before saving it.
 
@@ -14,6 +14,15 @@ Building needs Python 3.11 or later and a C compiler. Keep the folder out/cuewri
     too brief: caption 4, reel 1, frame 1800, has 30 of the 53 frames it needs: - Did you hear that? - Only the wind.
 
 That creates out/harbour, with reel-01.cue, reel-02.cue and the report in report.txt. The folder has to be new, or an empty one, which is replaced. It can't be a link or `.`, and the folder above it has to exist. `--columns` sets the widest line (42), and `--reading-speed` the characters that can be read in a second (17).
+
+`--hold N` lets a cue that's too brief stay up to N of the machine's frames later, and `--lead N` lets it come up to N earlier. Each is a whole number from 0 to 240, and is 0 unless given. `--hold 24 --lead 6` is a good start:
+
+    $ out/cuewriter --hold 24 --lead 6 example/harbour.srt example/print.json out/held
+    missing: caption 3: Light the lamp.
+    shortened: caption 4: - Did you hear that? - Only the wind.
+    lengthened: caption 4, reel 1, frame 1800, from 30 to 53 frames: - Did you hear that? - Only the wind.
+
+Cues on one reel that share a caption, such as the parts of a split, grow as a group, so a part may slide. Any other cue is a group alone. A group takes no more than it lacks, first at its end and then at its start. It leaves two empty frames beside the next and previous groups, stays on its reel, and never comes earlier across a splice where footage is missing. The report describes the cues as they're saved.
 
 The captions are a SubRip file in UTF-8, timed to a complete copy of the film. Formatting codes, such as `<i>`, `<font …>` and `{\an8}`, are dropped. The second file is the print's inspection report:
 
@@ -36,6 +45,7 @@ The captions are a SubRip file in UTF-8, timed to a complete copy of the film. F
 | joined | A caption, or part of one, is too brief to have a frame of its own, so it's shown with its neighbor. |
 | too brief | A cue is too fast for the reading speed, or lasts less than 20 frames. |
 | too large | A cue couldn't be made to fit two lines of the screen. |
+| lengthened | A cue gained frames from `--hold` or `--lead`. It's also listed as too brief if it still is. These lines come together, in the order of the cues, after all the others except `no cues`. |
 | no cues | A reel has footage and no cue, as when the captions file is empty or cut off. These lines come last, in reel order. |
 
 Lines are only broken at spaces. So a long line of Chinese, Japanese or Thai that has none isn't broken, and is reported as too large. When a caption's lines are wrapped again, they're joined by a space, in those languages too.
@@ -48,16 +58,25 @@ The proofs start from the captions and the inspection report once they've been p
 **The print**
 - It has the report's two rates, and each reel has just the frames that the report gives it, less those reported missing.
 
-**Times** (src/plans.stet says what they should be)
+**Times, before any lengthening** (src/plans.stet says what they should be)
 - Each cue starts and ends on the frames nearest to its exact times, so error can't accumulate. Those times come from its caption's own, the two rates, and the footage that its reel still has. The cues of a split caption share its time on each reel by their characters.
 - The one exception is a cue that rounds to no frames. It's shown for one, or joins the cue that has that frame, whose times don't change. Two cues that each have frames are never joined.
 - A cue is only put on a reel that has some of its caption's footage. Which words go on each side of a reel change, or of any other break, is only tested.
 - Two cues are never on the screen at once, and each lies inside its reel's count of frames. That count is the nearest to the reel's exact length, and at least one if it has any footage.
 
+**Lengthening**
+- It changes nothing but times. Cues still never overlap, and each still lies inside its reel.
+- No cue loses a frame, only one that was too brief gains any, and a group that had no too-brief cue stays just as it was.
+- No cue's start or end moves more than `--hold` frames later or `--lead` frames earlier. So with both at 0, nothing moves.
+- Two empty frames are left between groups on a reel, or all that there were.
+- A group that started on or after a splice's frame never comes earlier than that frame.
+- Those are limits on what it may do. How many frames a group does gain, and how its cues share them, is only tested.
+
 **Words and the report**
 - The cues have every caption's words, once and in order, except for captions that have lost footage and keep less than one film frame's length.
 - Just those captions are listed as missing, and just the others that have lost footage as shortened. Losing less than a millisecond doesn't count, and a caption that has lost nothing is never listed as missing.
-- Every cue that's too brief is listed, and no other is called too brief. Every cue that was joined is listed too. Counting its characters, and turning the list into the text of the report, are only tested.
+- Every cue that's too brief as it's saved is listed, and no other is called too brief. Every cue that was joined is listed too. Counting its characters, and turning the list into the text of the report, are only tested.
+- Just the cues that gained frames are listed as lengthened, each with what it gained. That each is listed once, in order, is only tested.
 - Every reel that has footage and no cue is listed, and no other reel is. That each is listed once, in order, is only tested.
 
 **What's saved**
@@ -72,6 +91,7 @@ The old reader has to accept each file, and find exactly the times and lines tha
 - Reading the two input files, and the options. Generated films, at many rates and with many gaps, go from text to the old reader, and each time is compared with an exact model's. So is each time in a film of 100 hours and 300 damaged reels.
 - Formatting codes are dropped, and nothing else is. That's compared with a model, on lines that are built from codes and near misses.
 - Each part of a split gets at least 20 frames, if any split into cues that fit allows it, and the best such split is chosen. That's compared with a search of every split, on generated captions of up to a dozen words or so.
+- Each group gains all that it can of what it lacks and no more, at its end first, and its earliest too-brief cues have the frames. That's compared with a model that grows groups a frame at a time, on generated films. The limits and the report are also checked on a film of 100 hours.
 - Breaks are sensible, and cues fit the screen or are listed as too large. A cue that's too large is still saved.
 - The files have the right names, and reach the disk. The folder appears whole or not at all, despite a crash, a failing disk or a second run.
 - The old writer and reader themselves.
