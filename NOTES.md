@@ -1,7 +1,7 @@
 # Notes
 
 ## Open questions
-- A splice only stops a group that starts on or after it. So when a split caption starts before a splice, `--lead` can slide a later part from just after that splice to just before it. Should a splice stop each part too?
+- A cue that starts N frames or fewer before the next can't leave `--gap N` and still be shown. Rule 3 comes first, so it keeps one frame, and the gap after it stays short, even if lengthening then gives it more. The report doesn't mention the short gap. Is that right, or should such a cue be joined to the next, or have a report line?
 
 ## Rules that must always hold
 1. Two cues are never on the screen at once.
@@ -14,6 +14,8 @@
 8. A reel that has footage and no cue is always reported, and no other reel is.
 9. Lengthening only uses empty screen. No cue loses a frame, and a group that had no too-brief cue keeps its bytes.
 10. Lengthening moves no cue's start or end more than `--hold` frames later or `--lead` frames earlier, so nothing drifts along a reel. With both at 0, it changes nothing.
+11. Making a gap never moves a cue's start, and never takes more frames than the gap lacks.
+12. Lengthening never uses up a gap that was asked for.
 
 ## Other rules
 - The old writer's layout, in legacy/cue_writer.py, is the one that the festival's machine reads.
@@ -38,12 +40,15 @@
 - When a caption, or its share of one reel, is split to fit the screen, every part gets at least 20 frames, if any split into cues that fit allows it. Among those splits, breaks go by the same preference. If there's none, they go by that preference alone.
 - A word that's wider than the screen is taken to fit on a line by itself, so the other parts of its caption still get their 20 frames.
 - At a reel change, the words are shared in proportion to the time on each side, at a nearby break. A short caption, or one with little time on one side, may go whole to one reel.
-- Lengthening comes last, and moves times by whole frames. It changes no break or join, nor what's missing or shortened. A cue that it moves counts as adjusted.
+- Where fewer than `--gap` frames are empty before the next cue on its reel, a cue ends sooner, by just enough, but it always keeps one frame. That goes for the parts of a split too. A reel's last cue is left alone, whatever the next reel has.
+- Gaps are made after rounding, breaks, joins and what's missing or shortened are decided, so a part that was given 20 frames may be left with fewer. A cue that ends sooner counts as adjusted, and has no report line for that.
+- Lengthening comes last, starts from the cues as `--gap` left them, and moves times by whole frames. It changes no break or join, nor what's missing or shortened. A cue that it moves counts as adjusted.
 - Cues on one reel that share a caption form a group, and any other cue is a group alone. A joined cue links the groups of all its captions. Two captions that have the same number are still two captions.
 - A group gains as many as it can of the frames that its too-brief cues lack, and no more. Every group grows at its end before any grows at its start, so the earlier of two has the frames that both want.
-- A group leaves two empty frames before the next on its reel, and after the previous one. With two or fewer already, it doesn't grow on that side. It may reach its reel's first or last frame, whatever the other reels have.
+- A group leaves two empty frames, or `--gap` if that's more, before the next on its reel, and after the previous one. With that many or fewer already, it doesn't grow on that side. It may reach its reel's first or last frame, whatever the other reels have.
 - Where footage is missing there's a splice, on the frame nearest to that exact time. A group may be held past one, but if it starts on or after that frame, it never comes earlier than that frame.
-- The frames that a group gains go to its too-brief cues, earliest first, each up to what it needs. Its cues then follow one another from its new start, so a part may slide.
-- The report describes the cues as they're saved. Each that gained frames is listed as lengthened, and one that only slid isn't.
+- A splice stops only a group's start. A later part may slide across one, since a part's time is only an estimate.
+- The frames that a group gains go to its too-brief cues, earliest first, each up to what it needs. Its cues then follow one another from its new start, with the same empty frames between them as before, so a part may slide.
+- The report describes the cues as they're saved. Each that gained frames is listed as lengthened, from the length that `--gap` left it, and one that only slid isn't.
 - Missing stretches may overlap or be in any order. A reel that's wholly missing still has a file, with no frames, and any other has at least one frame.
 - So that times are exact, captions end before 100 hours, a film has at most a billion frames, and a rate is a fraction of two numbers up to a million. 23.976 means 23976/1000, so 23.976024 and 25.000000 have too many digits.
