@@ -6,15 +6,17 @@ import ./footage { Reel }
 import ./prints { Print }
 import ./report { CharactersPerSecond, is_too_brief }
 import ./schedule { Cue, Schedule, are_in_order }
+import ./spacing { Gap }
 import ./timebase { Timebase }
 
 pub type Allowance = Int where 0 <= it <= 240
 
-// A cue may stay up to `hold` frames later, and come up to `lead` frames earlier.
-pub data Limits { hold: Allowance = 0, lead: Allowance = 0 }
+// A cue may stay up to `hold` frames later, and come up to `lead` frames earlier, but not into
+// the `gap` that was asked for.
+pub data Limits { hold: Allowance = 0, lead: Allowance = 0, gap: Gap = 0 }
 
-// The screen is empty for this many frames between groups, so that the eye sees the change.
-const empty_frames = 2
+// Whatever the gap, this many frames stay empty between groups, so that the eye sees the change.
+const min_empty_frames = 2
 
 // `gains` has the frames that each cue gained.
 pub data Lengthened { schedule: Schedule, gains: List<Int> }
@@ -43,7 +45,7 @@ fn end_of_group(cues: [Cue], from: Size) -> Size {
 }
 
 // Returns how far a group can grow after its last cue.
-fn room_after(last: Cue, next: read Cue?, reel_frames: Int) -> Int {
+fn room_after(last: Cue, next: read Cue?, reel_frames: Int, empty_frames: Gap) -> Int {
   if next is some(cue) and cue.reel == last.reel {
     max(cue.start - last.end - empty_frames, 0)
   } else {
@@ -52,14 +54,14 @@ fn room_after(last: Cue, next: read Cue?, reel_frames: Int) -> Int {
 }
 
 // Returns how far a group can grow before its first cue.
-fn room_before(first: Cue, previous: read Cue?, splices: [Int]) -> Int {
+fn room_before(first: Cue, previous: read Cue?, splices: [Int], empty_frames: Gap) -> Int {
   claim min(first.start, 0) <= result <= first.start
   claim every splice in splices {
     if splice <= first.start { splice <= first.start - result }
   }
 
   claim if previous is some(cue) and cue.reel == first.reel {
-    result <= max(first.start - cue.end - 2, 0)
+    result <= max(first.start - cue.end - empty_frames, 0)
   }
 
   // Before its splice, a cue's words would be read ahead of their scene.
@@ -183,6 +185,7 @@ pub fn lengthen(
 
   cues = schedule.cues
   splices = print.reels.map(reel => splice_frames(reel, print.timebase))
+  empty_frames = max(limits.gap, min_empty_frames)
   var moved = List<Cue>()
   while moved.size < cues.size {
     // Each time around, one whole group is moved.
@@ -209,8 +212,8 @@ pub fn lengthen(
     group = cues[from..to]
     reel = cues[from].reel
     shortfall = group.sum(cue => frames_lacking(cue, speed))
-    after = room_after(cues[to - 1], cues.get(to), schedule.reel_frames[reel])
-    before = room_before(cues[from], moved.last(), splices[reel])
+    after = room_after(cues[to - 1], cues.get(to), schedule.reel_frames[reel], empty_frames)
+    before = room_before(cues[from], moved.last(), splices[reel], empty_frames)
     held = min(shortfall, min(limits.hold, after))
     led = min(shortfall - held, min(limits.lead, before))
     moved.append(share_out(group, led, held, speed))

@@ -9,12 +9,12 @@ fn part_two(start: Int, end: Int) -> Cue { Cue { ..cue(start, end), is_continuat
 
 // Returns the cues' new times, on two reels of 100 frames. The second has a splice at 50.5 frames,
 // which is on frame 51.
-fn times_after(cues: [Cue], hold: Allowance = 0, lead: Allowance = 0) -> Text {
+fn times_after(cues: [Cue], hold: Allowance = 0, lead: Allowance = 0, gap: Gap = 0) -> Text {
   print = prints.parse("""
     \{"title": "T", "caption_fps": 48, "projection_fps": 48,
      "reels": [\{"frames": 200}, \{"frames": 230, "missing": [\{"from": 101, "frames": 30}]}]}
     """)
-  lengthened = lengthen(Schedule.of([100, 100], cues), print, Limits { hold, lead }, 17)
+  lengthened = lengthen(Schedule.of([100, 100], cues), print, Limits { hold, lead, gap }, 17)
   for at, moved in lengthened.schedule.cues {
     expect lengthened.gains[at] == moved.length() - cues[at].length()
   }
@@ -74,4 +74,29 @@ test "a group may be held past a splice, but never leads across one" {
   expect times_after([cue(each(51, 52, 57), 60, reel: 1)], lead: 6) == "51..60"
   expect times_after([cue(50, 60, reel: 1)], lead: 6) == "44..60"
   expect times_after([cue(52, 60)], lead: 6) == "46..60"
+}
+
+test "a later part may slide across a splice" {
+  group = [cue(22, 52, reel: 1), Cue { ..part_two(52, 60), reel: 1 }]
+  expect times_after(group, lead: 6) == "16..46 46..60"
+}
+
+test "groups leave the gap that was asked for, if that's more than two frames" {
+  (gap, left): (Gap, Int) = each((1, 2), (2, 2), (3, 3), (5, 5))
+  expect times_after([cue(10, 20), cue(26, 50)], hold: 24, gap: gap) == "10..{26 - left} 26..50"
+  expect times_after([cue(0, 20), cue(26, 30)], lead: 6, gap: gap) == "0..20 {20 + left}..30"
+}
+
+test "a gap that had to stay short gets no shorter" {
+  expect times_after([cue(10, 11), cue(14, 20)], hold: 24, lead: 6, gap: 5) == "4..11 14..34"
+}
+
+test "a gap isn't left at either end of a reel" {
+  cues = [cue(90, 95), cue(3, 10, reel: 1), cue(34, 60, reel: 1)]
+  expect times_after(cues, hold: 24, lead: 6, gap: 24) == "84..100 0..10 34..60"
+}
+
+test "the empty frames between parts stay as they are when the parts grow or slide" {
+  group = [cue(10, 25), part_two(28, 58), part_two(61, 62), part_two(63, 83)]
+  expect times_after(group, hold: 4, lead: 6, gap: 3) == "4..24 27..57 60..66 67..87"
 }

@@ -13,6 +13,7 @@ import ./report
 import ./retiming
 import ./samples { Tokens, block, text_of }
 import ./schedule { Cue }
+import ./spacing
 
 table Fps | frames: Int | seconds: Int {
   sound   | 24          | 1
@@ -258,8 +259,19 @@ test "a caption that was timed to frames is judged by whether the print has thos
   }
 }
 
-// The model of lengthening starts from the rounded cues, and grows each group a frame at a time. It
-// finds the groups by their captions' numbers, so those have to differ.
+// The model of gaps starts from the rounded cues, and takes a frame at a time.
+fn with_gaps(take cues: List<Cue>, gap: Int) -> List<Cue> {
+  for at in 0..cues.size {
+    starts = cues[at + 1..].filter(cue => cue.reel == cues[at].reel).map(cue => cue.start)
+    edit cue = cues[at]
+    while cue.end - cue.start > 1 and starts.any(start => start - cue.end < gap) { cue.end -= 1 }
+  }
+
+  cues
+}
+
+// The model of lengthening starts from those, and grows each group a frame at a time. It finds the
+// groups by their captions' numbers, so those have to differ.
 data ModelGroup { cues: List<Cue>, start: Int, end: Int, shortfall: Int }
 
 fn frames_short(cue: Cue, speed: Int) -> Int {
@@ -298,16 +310,17 @@ fn Film.splices_on(self, reel: ModelReel) -> List<Int> {
   splices
 }
 
-// Says that none of the groups is on the frame, or within two of it.
-fn is_clear(frame: Int, groups: [ModelGroup]) -> Bool {
-  not groups.any(group => group.start - 2 <= frame < group.end + 2)
+// Says that none of the groups is on the frame, or within two of it, or within the gap.
+fn is_clear(frame: Int, groups: [ModelGroup], gap: Int) -> Bool {
+  [2, gap].all(empty => not groups.any(group => group.start - empty <= frame < group.end + empty))
 }
 
 fn grow(edit groups: List<ModelGroup>, frames: Int, splices: [Int], limits: Limits) {
   for at in 0..groups.size {
     for _ in 0..limits.hold {
       end = groups[at].end
-      if groups[at].shortfall == 0 or end == frames or not is_clear(end, groups[at + 1..]) { break }
+      if groups[at].shortfall == 0 or end == frames { break }
+      if not is_clear(end, groups[at + 1..], limits.gap) { break }
       groups[at].end += 1
       groups[at].shortfall -= 1
     }
@@ -317,7 +330,7 @@ fn grow(edit groups: List<ModelGroup>, frames: Int, splices: [Int], limits: Limi
     for _ in 0..limits.lead {
       start = groups[at].start
       if groups[at].shortfall == 0 or start == 0 or splices.has(start) { break }
-      if not is_clear(start - 1, groups[..at]) { break }
+      if not is_clear(start - 1, groups[..at], limits.gap) { break }
       groups[at].start -= 1
       groups[at].shortfall -= 1
     }
@@ -327,8 +340,9 @@ fn grow(edit groups: List<ModelGroup>, frames: Int, splices: [Int], limits: Limi
 // Returns the start and end of each cue, once the group's gain is shared out.
 fn ModelGroup.times(self, speed: Int) -> List<(Int, Int)> {
   var times = List<(Int, Int)>(), start = @start
-  var spare = @end - @start - @cues.sum(cue => cue.end - cue.start)
-  for cue in @cues {
+  var spare = @end - @start - (@cues[@cues.size - 1].end - @cues[0].start)
+  for at, cue in @cues {
+    if at > 0 { start += cue.start - @cues[at - 1].end }
     gain = min(spare, frames_short(cue, speed))
     end = start + cue.end - cue.start + gain
     times.push((start, end))
@@ -355,23 +369,25 @@ fn expect_lengthening(
 
   print = prints.parse(film.inspection())
   rounded = retiming.retime(captions.parse(numbered), print, columns)
+  cues = with_gaps(rounded.cues, limits.gap)
 
   var expected = List<(Int, Int)>()
   for index, reel in film.reels {
-    var groups = groups_of(rounded.cues.filter(cue => cue.reel == index), speed)
+    var groups = groups_of(cues.filter(cue => cue.reel == index), speed)
     grow(edit groups, rounded.reel_frames[index], film.splices_on(reel), limits)
     for group in groups { expected.append(group.times(speed)) }
   }
 
   parsed = captions.parse(subrip)
-  lengthened = lengthening.lengthen(retiming.retime(parsed, print, columns), print, limits, speed)
+  spaced = spacing.leave_gaps(retiming.retime(parsed, print, columns), limits.gap)
+  lengthened = lengthening.lengthen(spaced, print, limits, speed)
   files = read_back.checked_files(lengthened.schedule, parsed, print, columns)
   records = files.flat_map(file => OldReader.read_reel(file.contents).records)
   expect records.map(record => (record.first, record.last + 1)) == expected
 
   var lines = List<Text>()
   for at, (start, end) in expected {
-    cue = rounded.cues[at]
+    cue = cues[at]
     if end - start == cue.end - cue.start { continue }
     place = "caption 1, reel {cue.reel + 1}, frame {start}"
     change = "from {cue.end - cue.start} to {end - start} frames"
@@ -402,7 +418,7 @@ data HurriedDraft {
 
 type Speed = Int where 5 <= it <= 60
 
-test "lengthening matches a model that grows each group a frame at a time" (
+test "gaps and lengthening match a model that moves a frame at a time" (
   caption_drafts: List<HurriedDraft>,
   reel_drafts: List<ReelDraft>,
   projection: Fps,
@@ -427,7 +443,9 @@ test "lengthening matches a model that grows each group a frame at a time" (
 
   // The narrowest screen splits a long caption into four parts or more.
   for columns in [1, 10, 42] {
-    expect_lengthening(film, translation, columns, limits, speed)
-    expect_lengthening(film, translation, columns, Limits { hold: 24, lead: 6 }, speed)
+    for gap in [0, limits.gap] {
+      expect_lengthening(film, translation, columns, Limits { ..limits, gap }, speed)
+      expect_lengthening(film, translation, columns, Limits { hold: 24, lead: 6, gap }, speed)
+    }
   }
 }
