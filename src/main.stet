@@ -14,6 +14,7 @@ import ./prints { Print }
 import ./read_back { File }
 import ./report
 import ./retiming
+import ./spacing
 
 // The cue files that are saved are the ones that passed the check through the old reader. They were
 // checked against the lengthened schedule for the captions and the print that were read.
@@ -38,6 +39,7 @@ data Options {
   out: cli.File,                                   // the folder to create
   columns: layout.Columns = 42,                    // the widest line that the screen can show
   reading_speed: report.CharactersPerSecond = 17,  // characters that can be read in a second
+  gap: spacing.Gap = 0,                            // frames to leave empty between cues
   hold: lengthening.Allowance = 0,                 // frames that a too-brief cue may stay later
   lead: lengthening.Allowance = 0,                 // frames that a too-brief cue may come earlier
 }
@@ -122,8 +124,9 @@ fn run(options: Options) {
     fail Failure.bad_input("caption {e.caption} starts after the last reel ends")
   }
 
-  limits = lengthening.Limits { hold: options.hold, lead: options.lead }
-  lengthened = lengthening.lengthen(rounded, print, limits, options.reading_speed)
+  spaced = spacing.leave_gaps(rounded, options.gap)
+  limits = lengthening.Limits { hold: options.hold, lead: options.lead, gap: options.gap }
+  lengthened = lengthening.lengthen(spaced, print, limits, options.reading_speed)
   schedule = lengthened.schedule
   files = read_back.checked_files(schedule, translation, print, options.columns) catch e {
     fail Failure.failed_check("nothing was saved, because {e.message()}")

@@ -383,6 +383,128 @@ test "two captions with the same number aren't a group" with scenarios {
   })
 }
 
+test "--gap ends a cue sooner by just enough, and has no report line of its own" with scenarios {
+  with_tool(() => {
+    subrip = block(1, 1000, 1833, "Who is there?")
+      + block(2, 1833, 2667, "Only me.")
+      + block(3, 2708, 3542, "Come inside.")
+      + block(4, 3625, 4458, "Thank you.")
+    expect report_on(subrip, options: "--gap 2") == """
+      too brief: caption 1, reel 1, frame 24, has 18 of the 20 frames it needs: Who is there?
+      too brief: caption 2, reel 1, frame 44, has 19 of the 20 frames it needs: Only me.
+
+      """
+    expect first_reels_cues() == [
+      "CUE 000024 000041 Who is there?",
+      "CUE 000044 000062 Only me.",
+      "CUE 000065 000084 Come inside.",
+      "CUE 000087 000106 Thank you.",
+    ]
+  })
+}
+
+const question = "Nobody has seen them since the storm, have they?"
+const regret = "We should have asked the harbour master about the tides."
+
+test "--gap separates the parts of a split" with scenarios {
+  with_tool(() => {
+    expect report_on(block(1, 1000, 5500, "{question} {regret}"), options: "--gap 2") == """
+      too brief: caption 1, reel 1, frame 24, has 48 of the 68 frames it needs: {question}
+      too brief: caption 1, reel 1, frame 74, has 58 of the 80 frames it needs: {regret}
+
+      """
+  })
+}
+
+test "--gap leaves a reel's last cue alone" with scenarios {
+  with_tool(() => {
+    subrip = block(1, 8333, 9167, "Who is there?")
+      + block(2, 9167, 10_000, "Only me.")
+      + block(3, 10_000, 10_833, "Come inside.")
+    expect report_on(subrip, `{"frames": 240}, {"frames": 240}`, "--gap 3")
+      == "too brief: caption 1, reel 1, frame 200, has 17 of the 20 frames it needs: Who is there?\n"
+  })
+}
+
+test "--gap counts the machine's frames, and separates cues that meet at a splice" with scenarios {
+  with_tool(() => {
+    write_file(
+      "p.json",
+      """
+        \{"title": "T", "caption_fps": 24, "projection_fps": 25,
+         "reels": [\{"frames": 480, "missing": [\{"from": 45, "frames": 123}]}]}
+        """,
+    )
+    write_file(
+      "c.srt",
+      block(1, 1000, 1875, "Who is there?")
+        + block(2, 4000, 5000, "Light the lamp.")
+        + block(3, 7000, 7875, "Only me.")
+        + block(4, 7875, 9583, "Come inside."),
+    )
+
+    expected_report = """
+      missing: caption 2: Light the lamp.
+      too brief: caption 1, reel 1, frame 23, has 18 of the 20 frames it needs: Who is there?
+      too brief: caption 3, reel 1, frame 43, has 18 of the 20 frames it needs: Only me.
+
+      """
+    expect run_command("--gap 2 c.srt p.json out") == CommandResult { stdout: expected_report }
+  })
+}
+
+test "a cue with no room for a gap keeps a frame and its words, and is reported as too brief"
+    with scenarios {
+  with_tool(() => {
+    subrip = block(1, 1000, 1083, "Oh!") + block(2, 1083, 3000, "Come inside.")
+    expect report_on(subrip, options: "--gap 2")
+      == "too brief: caption 1, reel 1, frame 24, has 1 of the 20 frames it needs: Oh!\n"
+    expect first_reels_cues() == ["CUE 000024 000024 Oh!", "CUE 000026 000071 Come inside."]
+  })
+}
+
+test "lengthening leaves a gap of more than two frames" with scenarios {
+  with_tool(() => {
+    subrip = block(1, 1000, 1500, "Who is there?")
+      + block(2, 1750, 2250, "Only me.")
+      + block(3, 2500, 3000, "Yes.")
+      + block(4, 3000, 5000, "Come inside.")
+    expect report_on(subrip, options: "--gap 4 {good_start}") == """
+      too brief: caption 2, reel 1, frame 42, has 14 of the 20 frames it needs: Only me.
+      too brief: caption 3, reel 1, frame 60, has 8 of the 20 frames it needs: Yes.
+      lengthened: caption 1, reel 1, frame 18, from 12 to 20 frames: Who is there?
+      lengthened: caption 2, reel 1, frame 42, from 12 to 14 frames: Only me.
+
+      """
+  })
+}
+
+test "lengthening starts from what a gap of one left, and still leaves two frames" with scenarios {
+  with_tool(() => {
+    subrip = block(1, 1000, 1833, "Who is there?")
+      + block(2, 1833, 2333, "Only me.")
+      + block(3, 2583, 4583, "Come inside.")
+    expect report_on(subrip, options: "--gap 1 {good_start}") == """
+      too brief: caption 2, reel 1, frame 44, has 16 of the 20 frames it needs: Only me.
+      lengthened: caption 1, reel 1, frame 23, from 19 to 20 frames: Who is there?
+      lengthened: caption 2, reel 1, frame 44, from 12 to 16 frames: Only me.
+
+      """
+  })
+}
+
+test "the parts of a split keep their gap as they grow" with scenarios {
+  with_tool(() => {
+    subrip = block(1, 1000, 5500, "{question} {regret}")
+    expect report_on(subrip, options: "--gap 2 {good_start}") == """
+      too brief: caption 1, reel 1, frame 88, has 68 of the 80 frames it needs: {regret}
+      lengthened: caption 1, reel 1, frame 18, from 48 to 68 frames: {question}
+      lengthened: caption 1, reel 1, frame 88, from 58 to 68 frames: {regret}
+
+      """
+  })
+}
+
 test "a caption can't send commands to the terminal through the report" with scenarios {
   with_tool(() => {
     write_file("c.srt", "3\n00:01:01,000 --> 00:01:03,000\n\u{9b}2J")
@@ -423,6 +545,21 @@ test "an allowance has to be a whole number from 0 to 240" with scenarios {
 
     expect run_command("--{option} 240 c.srt p.json most").stdout.contains("lengthened: ")
     expect run_command("--{option} 0 c.srt p.json least") == run_command("c.srt p.json out")
+  })
+}
+
+test "a gap has to be a whole number from 0 to 24" with scenarios {
+  with_tool(() => {
+    write_file("c.srt", block(1, 1000, 2000, "Only me.") + block(2, 2000, 3000, "Come inside."))
+    for bad in ["25", "-1", "1.5", "1e1", "0x10", "two", "", "99999999999999999999"] {
+      result = run_command("--gap={bad} c.srt p.json out")
+      expect result.exit_code == 2 and result.stdout == "" and result.stderr.contains("gap")
+      expect read_file("out/report.txt") is none
+    }
+
+    expect run_command("--gap 24 c.srt p.json most").stdout.contains("has 6 of the 20 frames")
+    expect run_command("--gap 0 c.srt p.json least") == run_command("c.srt p.json out")
+    expect read_file("least/reel-01.cue") == read_file("out/reel-01.cue")
   })
 }
 
