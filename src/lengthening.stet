@@ -104,9 +104,14 @@ fn share_out(group: [Cue], led: Int, held: Int, speed: CharactersPerSecond) -> L
     }
   }
 
+  claim every at in 1..group.size {
+    result[at].start - result[at - 1].end == group[at].start - group[at - 1].end
+  }
+
   var moved = List<Cue>(), shift = -led
   for at, cue in group {
     invariant moved.size == at and -led <= shift <= held
+    invariant if at > 0 { shift == moved[at - 1].end - group[at - 1].end }
 
     gain = min(frames_lacking(cue, speed), held - shift)
     moved.push(Cue { ..cue, start: cue.start + shift, end: cue.end + shift + gain })
@@ -130,10 +135,13 @@ spec fn is_in_short_group(cues: [Cue], at: Int, speed: Int) -> Bool {
   }
 }
 
-// Says that two empty frames are left before a group, or all that there were.
-spec fn keeps_its_distance(moved: [Cue], cues: [Cue], at: Int) -> Bool {
+// Says that the gap and at least two empty frames are left before a group, or all that there were.
+// Inside a group, there are just as many as there were.
+spec fn keeps_its_distance(moved: [Cue], cues: [Cue], at: Int, gap: Int) -> Bool {
   if 0 < at < min(moved.size, cues.size) and cues[at - 1].reel == cues[at].reel {
-    moved[at].start - moved[at - 1].end >= min(cues[at].start - cues[at - 1].end, 2)
+    had = cues[at].start - cues[at - 1].end
+    has = moved[at].start - moved[at - 1].end
+    if continues_group(cues, at) { has == had } else { has >= min(had, max(gap, 2)) }
   } else {
     true
   }
@@ -174,9 +182,17 @@ pub fn lengthen(
 
   // A group keeps clear of the one before it, and doesn't start before its scene.
   claim every at, cue in schedule.cues {
-    keeps_its_distance(result.schedule.cues, schedule.cues, at)
+    keeps_its_distance(result.schedule.cues, schedule.cues, at, limits.gap)
       and (continues_group(schedule.cues, at)
         or stays_after_splices(result.schedule.cues[at], cue, print))
+  }
+
+  // No gap that was asked for is used up, whether it's between groups or inside one.
+  claim every at in 1..schedule.cues.size {
+    (cue, next) = (schedule.cues[at - 1], schedule.cues[at])
+    if cue.reel == next.reel and next.start - cue.end >= limits.gap {
+      result.schedule.cues[at].start - result.schedule.cues[at - 1].end >= limits.gap
+    }
   }
 
   if limits.hold == 0 and limits.lead == 0 {
@@ -201,12 +217,12 @@ pub fn lengthen(
       moved[at] == cues[at] or is_in_short_group(cues, at, speed)
     }
 
-    invariant every at in 0..moved.size { keeps_its_distance(moved, cues, at) }
+    invariant every at in 0..moved.size { keeps_its_distance(moved, cues, at, limits.gap) }
     invariant every at in 0..moved.size {
       continues_group(cues, at) or stays_after_splices(moved[at], cues[at], print)
     }
 
-    invariant keeps_its_distance(moved + cues[moved.size..], cues, moved.size)
+    invariant keeps_its_distance(moved + cues[moved.size..], cues, moved.size, limits.gap)
 
     (from, to) = (moved.size, end_of_group(cues, moved.size))
     group = cues[from..to]

@@ -17,13 +17,13 @@ import ./retiming
 import ./spacing
 
 // The cue files that are saved are the ones that passed the check through the old reader. They were
-// checked against the lengthened schedule for the captions and the print that were read.
+// checked against the spaced, lengthened schedule for the captions and the print that were read.
 claim before save(_, cue_files, _) {
   any retiming.retime(translation, print, _) returned schedule {
     read_captions returned translation
       and read_print returned print
-      and any lengthening.lengthen(rounded, spliced, _, _) returned lengthened {
-        rounded == schedule
+      and any lengthening.lengthen(spaced, spliced, limits, _) returned lengthened {
+        spacing.leave_gaps(schedule, limits.gap) returned spaced
           and spliced == print
           and read_back.checked_files(lengthened.schedule, translation, print, _) returned cue_files
       }
@@ -108,6 +108,7 @@ fn run(options: Options) {
           + report.on_reels(schedule.cues, print)
         limits.hold == options.hold
           and limits.lead == options.lead
+          and limits.gap == options.gap
           and speed == options.reading_speed
           and schedule == lengthened.schedule
           and checked == cue_files
