@@ -1,6 +1,6 @@
 # Festival Subtitle Cue Writer
 
-`cuewriter` retimes a translator's captions for the print that will be projected, and writes a cue file for each reel. It adjusts for projection speed and missing footage, divides captions at reel changes, splits long ones at sensible breaks, and lists those that are too brief to read. It can also give those the empty screen around them.
+`cuewriter` retimes a translator's captions for the print that will be projected, and writes a cue file for each reel. It adjusts for projection speed and missing footage, divides captions at reel changes, splits long ones at sensible breaks, and lists those that are too brief to read. It can also leave a blink of empty screen between cues, and give those that are too brief the empty screen around them.
 
 It replaces legacy/cue_writer.py, which describes the cue file. It calls the old reader, legacy/cue_reader.py, to check every file before saving it.
 
@@ -15,6 +15,12 @@ Building needs Python 3.11 or later and a C compiler. Keep the folder out/cuewri
 
 That creates out/harbour, with reel-01.cue, reel-02.cue and the report in report.txt. The folder has to be new, or an empty one, which is replaced. It can't be a link or `.`, and the folder above it has to exist. `--columns` sets the widest line (42), and `--reading-speed` the characters that can be read in a second (17).
 
+`--gap N` leaves at least N of the machine's frames empty between a cue and the next on its reel, so that the audience sees the words change. It's a whole number from 0 to 24, and is 0 unless given. `--gap 2` is a good start:
+
+    $ out/cuewriter --gap 2 example/harbour.srt example/print.json out/spaced
+
+Where there are fewer, the earlier cue ends sooner, by just enough. Here the first part of caption 2 ends on frame 385 instead of 387. That has no report line, though a cue that it leaves too brief is listed as usual. A reel's last cue is left alone. A cue always keeps one frame, so one that starts N frames or fewer before the next has a shorter gap, or none.
+
 `--hold N` lets a cue that's too brief stay up to N of the machine's frames later, and `--lead N` lets it come up to N earlier. Each is a whole number from 0 to 240, and is 0 unless given. `--hold 24 --lead 6` is a good start:
 
     $ out/cuewriter --hold 24 --lead 6 example/harbour.srt example/print.json out/held
@@ -22,7 +28,7 @@ That creates out/harbour, with reel-01.cue, reel-02.cue and the report in report
     shortened: caption 4: - Did you hear that? - Only the wind.
     lengthened: caption 4, reel 1, frame 1800, from 30 to 53 frames: - Did you hear that? - Only the wind.
 
-Cues on one reel that share a caption, such as the parts of a split, grow as a group, so a part may slide. Any other cue is a group alone. A group takes no more than it lacks, first at its end and then at its start. It leaves two empty frames beside the next and previous groups, stays on its reel, and never comes earlier across a splice where footage is missing. The report describes the cues as they're saved.
+Lengthening starts from the cues as `--gap` left them. Cues on one reel that share a caption, such as the parts of a split, grow as a group, so a part may slide, but the empty frames between parts stay as they are. Any other cue is a group alone. A group takes no more than it lacks, first at its end and then at its start. It leaves two empty frames beside the next and previous groups, or `--gap` if that's more. It stays on its reel, and its start never comes earlier across a splice where footage is missing. The report describes the cues as they're saved.
 
 The captions are a SubRip file in UTF-8, timed to a complete copy of the film. Formatting codes, such as `<i>`, `<font …>` and `{\an8}`, are dropped. The second file is the print's inspection report:
 
@@ -58,17 +64,22 @@ The proofs start from the captions and the inspection report once they've been p
 **The print**
 - It has the report's two rates, and each reel has just the frames that the report gives it, less those reported missing.
 
-**Times, before any lengthening** (src/plans.stet says what they should be)
+**Times, before any gaps or lengthening** (src/plans.stet says what they should be)
 - Each cue starts and ends on the frames nearest to its exact times, so error can't accumulate. Those times come from its caption's own, the two rates, and the footage that its reel still has. The cues of a split caption share its time on each reel by their characters.
 - The one exception is a cue that rounds to no frames. It's shown for one, or joins the cue that has that frame, whose times don't change. Two cues that each have frames are never joined.
 - A cue is only put on a reel that has some of its caption's footage. Which words go on each side of a reel change, or of any other break, is only tested.
 - Two cues are never on the screen at once, and each lies inside its reel's count of frames. That count is the nearest to the reel's exact length, and at least one if it has any footage.
 
-**Lengthening**
+**Gaps**
+- Making them changes nothing but cues' ends, which only come sooner. Every cue keeps at least one frame, and cues still never overlap.
+- No cue loses more frames than the gap after it lacks. So a reel's last cue loses none, and with `--gap 0` no cue does.
+- Every cue is left with `--gap` empty frames or more before the next on its reel, unless it's down to one frame.
+
+**Lengthening, from the cues as `--gap` left them**
 - It changes nothing but times. Cues still never overlap, and each still lies inside its reel.
 - No cue loses a frame, only one that was too brief gains any, and a group that had no too-brief cue stays just as it was.
 - No cue's start or end moves more than `--hold` frames later or `--lead` frames earlier. So with both at 0, nothing moves.
-- Two empty frames are left between groups on a reel, or all that there were.
+- Between groups on a reel, it leaves two empty frames, or `--gap` if that's more, or all that there were. Inside a group, it leaves just as many as there were. So it never uses up a gap that was asked for.
 - A group that started on or after a splice's frame never comes earlier than that frame.
 - Those are limits on what it may do. How many frames a group does gain, and how its cues share them, is only tested.
 
@@ -88,10 +99,10 @@ The old reader has to accept each file, and find exactly the times and lines tha
 
 ## What's only tested
 - Cues that need no adjustment have the old writer's bytes. That's tried on generated texts, untidy SubRip files, overlaps around a frame's edge, and long films. NOTES.md has two mistakes that the old writer let through, and the command refuses.
-- Reading the two input files, and the options. Generated films, at many rates and with many gaps, go from text to the old reader, and each time is compared with an exact model's. So is each time in a film of 100 hours and 300 damaged reels.
+- Reading the two input files, and the options. Generated films, at many rates and with many missing stretches, go from text to the old reader, and each time is compared with an exact model's. So is each time in a film of 100 hours and 300 damaged reels.
 - Formatting codes are dropped, and nothing else is. That's compared with a model, on lines that are built from codes and near misses.
-- Each part of a split gets at least 20 frames, if any split into cues that fit allows it, and the best such split is chosen. That's compared with a search of every split, on generated captions of up to a dozen words or so.
-- Each group gains all that it can of what it lacks and no more, at its end first, and its earliest too-brief cues have the frames. That's compared with a model that grows groups a frame at a time, on generated films. The limits and the report are also checked on a film of 100 hours.
+- Each part of a split gets at least 20 frames before gaps are made, if any split into cues that fit allows it, and the best such split is chosen. That's compared with a search of every split, on generated captions of up to a dozen words or so.
+- Each group gains all that it can of what it lacks and no more, at its end first, and its earliest too-brief cues have the frames. That's compared with a model that makes gaps and grows groups a frame at a time, on generated films. The limits and the report are also checked on a film of 100 hours.
 - Breaks are sensible, and cues fit the screen or are listed as too large. A cue that's too large is still saved.
 - The files have the right names, and reach the disk. The folder appears whole or not at all, despite a crash, a failing disk or a second run.
 - The old writer and reader themselves.
