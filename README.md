@@ -73,25 +73,26 @@ The proofs start from the captions and the inspection report once they've been p
 **Gaps**
 - Making them changes nothing but cues' ends, which only come sooner. Every cue keeps at least one frame, and cues still never overlap.
 - No cue loses more frames than the gap after it lacks. So a reel's last cue loses none, and with `--gap 0` no cue does.
-- Every cue is left with `--gap` empty frames or more before the next on its reel, unless it's down to one frame.
+- Every cue is left with `--gap` empty frames or more before the next on its reel, unless it's down to one frame. Lengthening may then give such a cue more frames, so a longer cue can be saved with a short gap too.
 
 **Lengthening, from the cues as `--gap` left them**
 - It changes nothing but times. Cues still never overlap, and each still lies inside its reel.
 - No cue loses a frame, only one that was too brief gains any, and a group that had no too-brief cue stays just as it was.
 - No cue's start or end moves more than `--hold` frames later or `--lead` frames earlier. So with both at 0, nothing moves.
-- Between groups on a reel, it leaves two empty frames, or `--gap` if that's more, or all that there were. Inside a group, it leaves just as many as there were. So it never uses up a gap that was asked for.
-- A group that started on or after a splice's frame never comes earlier than that frame.
+- It never uses up a gap that was asked for. Between groups on a reel, it leaves at least two empty frames, or `--gap` if that's more. Where there were fewer already, it takes none. Inside a group, the empty frames stay as they were.
+- A group that started on or after a splice's frame never comes earlier than that frame. A later part of a group may still slide across a splice.
 - Those are limits on what it may do. How many frames a group does gain, and how its cues share them, is only tested.
 
 **Words and the report**
 - The cues have every caption's words, once and in order, except for captions that have lost footage and keep less than one film frame's length.
-- Just those captions are listed as missing, and just the others that have lost footage as shortened. Losing less than a millisecond doesn't count, and a caption that has lost nothing is never listed as missing.
-- Every cue that's too brief as it's saved is listed, and no other is called too brief. Every cue that was joined is listed too. Counting its characters, and turning the list into the text of the report, are only tested.
-- Just the cues that gained frames are listed as lengthened, each with what it gained. That each is listed once, in order, is only tested.
-- Every reel that has footage and no cue is listed, and no other reel is. That each is listed once, in order, is only tested.
+- The captions that are left out are listed as missing, and no others are. A caption is listed as shortened just when it has lost footage and is still shown. Losing less than a millisecond doesn't count, and a caption that has lost nothing is never listed as missing.
+- Every cue that's too brief as it's saved is listed, and no other is called too brief. Every cue that was joined is listed too.
+- Every cue that gained frames is listed as lengthened, with what it gained, and no other is.
+- Every reel that has footage and no cue is listed, and no other reel is.
+- Those proofs say what's listed. That each is listed once and in order, the words and numbers on its line, and printing the report are only tested. So is counting a cue's characters, which decides whether it's too brief, both here and in lengthening.
 
 **What's saved**
-- There's a cue file for each reel. The old reader was given that file's very bytes, and found in them the reel's number and length, and its cues' times and words.
+- There's a cue file for each reel. The old reader was given that file's very bytes, and found in them the reel's number and length, and its cues' times and words. That holds because it's checked on every run, and nothing is saved otherwise.
 - Those files, and the report on those same captions and cues, are all that's handed over to be written, and a save that succeeds leaves none out. The proof stops at `add_file` in src/main.stet, whose one line passes a file to the library.
 
 ## What's checked on every run
