@@ -53,3 +53,74 @@ These follow README.md and NOTES.md, or could fairly be wanted, but might hurt a
 5. **A caption on the film's last frame can be dropped from a complete print.** `End`, from 1:39,965 to 1:40,010, is reported missing, since it runs past the last reel and keeps less than a frame. The old writer showed it on frame 2399.
 6. **`I.` is always taken for an initial.** `You want to go home and so do I. But the boats will not leave until the storm has passed over the island.` is split after `until`. With `we.` it's split between the sentences.
 7. **Marks for right-to-left text are printed as `�`** in the report on standard output. The saved report and the cue files have them intact.
+
+## 2027-01-08, at 32fed2a
+
+Four more bugs, all in where words go at a break or a reel change. The code is the same as at the review above, so its findings still stand. The print, the options and the caption's times are also as there, unless a case says otherwise. "Two reels" means reels of 120 and 2400 frames, and `<200F>` stands for the character U+200F.
+
+### What I tried
+All of it was on the built command, and where the review above didn't look.
+- The splits, which its model took as given: 400 random films of 25 captions, at four widths. Every speaker started a line, the translator's lines were kept where they fit, and each part had 20 frames wherever a search found such a split. The report's `too brief` and `too large` lines matched a model's, to the letter and in order.
+- Marks that stand alone between spaces, abbreviations, songs, padding lines, decomposed accents, and very short captions at a reel change.
+- Mistyped codes, odd blank lines, and repeated or null JSON keys.
+- 90 runs interrupted by a signal: the folder was whole or absent each time. 56 more were killed while saving, and run again with another print. Nothing of the first print was left.
+- Odd paths and forms of options, a link to the command, an empty or hostile Python environment, and closed standard streams.
+- 5,000 split captions with 10,000 splices and lengthening took under a second.
+
+### Bugs
+SPEC.md asks for sensible breaks. Only bug 4 gets a report line.
+
+**1. A dash that ends a line, after a space, is never broken after.** That's a usual way to write speech that's cut off. `--` does the same as `–`.
+
+    I was only trying to tell you about –
+    Nobody asked you what you were trying to do that night.
+
+- Right: a cue for each line, since NOTES.md prefers a break after a clause or one of the translator's lines. The program does just that with `about–`, or with no dash.
+- It put the start of the reply with the speech that it interrupts:
+
+      CUE 000024 000127 I was only trying to tell you about –|Nobody asked*90
+      CUE 000128 000215 you what you were trying to do that night.*FD
+
+- With two reels, and the lines `Wait, I only wanted to –` and `Nobody asked you anything.`, the dash leaves its sentence, and has a line to itself on the next reel. With `to–`, each reel gets its own line.
+
+      CUE 000024 000119 Wait, I only wanted to*40
+      CUE 000000 000095 –|Nobody asked you anything.*BC
+
+**2. A mark that can't be seen hides a speaker or a sentence's end, if a space sets it apart.**
+
+    <200F> - Did you hear that noise out there in the yard?
+    <200F> - No, it was only the wind.
+
+- Right: the second speaker starts a line. NOTES.md says that each does, and that such marks don't hide punctuation. The program does just that if there's no space after the marks.
+- It put both speakers on one line. It does the same with Hebrew words, and when the second line is indented by a no-break space and a space.
+
+      CUE 000024 000215 <200F> - Did you hear that noise out there|in the yard? <200F> - No, it was only the wind.*CB
+
+- Likewise, take the lines `I saw him at the market yesterday. <200F>` and `Then he left for the village with his brother and never came back.` The first cue should be the first line, as it is without the space before the mark. It was `I saw him at the market yesterday. <200F>|Then`. U+202C does the same.
+
+**3. A song's closing `♪` is moved to the next cue, if the line ends a sentence.**
+
+    ♪ Where have all the boats gone tonight? ♪
+    ♪ They have sailed away over the cold grey sea. ♪
+
+- Right: the first cue is the whole first line, which fits. The program does just that without the `?`, or without the space after it.
+- It wrote the cues below. With two reels, `♪ Where are the boats? ♪` and `♪ Gone over the sea. ♪` gave the second reel `♪|♪ Gone over the sea. ♪`.
+
+      CUE 000024 000108 ♪ Where have all the boats gone tonight?*A8
+      CUE 000109 000215 ♪ ♪ They have sailed away|over the cold grey sea. ♪*D9
+
+- An opening `...` is stranded the other way. The lines `He said he was leaving us for good.` and `... and then he just walked out of the door with his old brown suitcase.` gave a first cue of `He said he was leaving us for good.|...`. With `...and`, the dots start the second cue, as they should.
+
+**4. A caption of one narrow character goes to the later reel, however little of its time is there.** Take two reels, and `♪` at `00:00:01,000 --> 00:00:05,050`. That's 96 frames on the first reel, and 1 on the second. `?`, `…` and `Я` do the same.
+
+- Right: it's on the first reel, for frames 24 to 119, since NOTES.md shares words in proportion to the time on each side. The program does just that with `♪♪` or `No`.
+- It showed it for one frame, four seconds late, and reported it as too brief: reel 2 has `CUE 000000 000000 ♪*A2`. With `--hold 24` it's still on reel 2, and the report no longer calls it too brief. Question 3 above differs, since that caption has as much time on each side.
+
+### For the owner to decide
+These follow README.md and NOTES.md, or could fairly be wanted, but might hurt a user. The numbers go on from the review above.
+
+8. **A mistyped code can take words with it, or a whole caption, with no report line.** `<font color="red"Do not open the door.</font>` lacks one `>`, so it's all dropped. With another caption on the reel, the report is empty and the exit code is 0. `{\an8)Do not open {\i1}that{\i0} door.` is shown as `that door.` NOTES.md's rule for codes says to do this, but SPEC.md says that every word is kept. Should a code that has another's start inside it be text, or be refused?
+9. **Most abbreviations are taken for a sentence's end,** and so are preferred as breaks. `We should have gone to ask old Capt. Aalto about the tides before the radio went silent that night.` is split after `Capt.`, and after `MR.` in its place, though not after `Mr.` I saw the same with `U.S. Navy` and the German `am 3. Mai`.
+10. **A full-width space (U+3000) isn't a place to break,** though Japanese subtitles use it between phrases. `嵐のあと誰も船を見ていない<3000>無線も一日中ずっと黙ったままだ` stays one line, and is reported as too large. With a plain space it's two lines that fit.
+11. **A part of a split can have one word on its first line,** where the translator's line ended. The lines `Nobody has seen any of the boats since the storm. We` and `should have asked the old harbour master.` gave a second cue of `We|should have asked the old harbour master.`
+12. **A line of only a no-break space counts as a line.** Put one above `- Did you hear that?` and `- Only the wind.`, and the two speakers become two cues, the first with a blank top line.
