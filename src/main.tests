@@ -148,6 +148,18 @@ test "a caption with nothing but codes is skipped, and what only resembles one i
   })
 }
 
+// No cue is slow enough for this, so the report lists them all.
+const every_cue = "--reading-speed 1"
+
+test "a bracket after a code is text, and so is a code that's never closed" with scenarios {
+  with_tool(() => {
+    unclosed = `{\i1 {no <font a <b`
+    text = `<font color="red">Is 3 < 4?</font> {\an8}{Yes.}` + "\n{unclosed}"
+    expect report_on(block(1, 1000, 9000, text), options: every_cue)
+      == "too brief: caption 1, reel 1, frame 24, has 192 of the 864 frames it needs: Is 3 < 4? \{Yes.} {unclosed}\n"
+  })
+}
+
 test "the report ends with each reel that has footage and no cue" with scenarios {
   with_tool(() => {
     whole = `{"frames": 240}`
@@ -530,6 +542,19 @@ test "bad input is refused, and nothing is saved" with scenarios {
 
     write_file("p.json", example_print.replace("1500,", "14990,"))
     expect_refusal("c.srt p.json out", 2, `p.json: "reels[0]": has missing footage past its end`)
+  })
+}
+
+test "a code that lacks its last character is refused, and doesn't take words with it"
+    with scenarios {
+  with_tool(() => {
+    problem = "a formatting code lacks its > or }"
+    font = `<font color="red"Do not open the door.</font>`
+    write_file("c.srt", block(1, 1000, 4000, "Who is there?") + block(2, 5000, 9000, font))
+    expect_refusal("c.srt p.json out", 2, "c.srt: line 7: {problem}")
+
+    write_file("c.srt", block(1, 1000, 9000, "Wait.\n" + `{\an8)Do not open {\i1}that{\i0} door.`))
+    expect_refusal("c.srt p.json out", 2, "c.srt: line 4: {problem}")
   })
 }
 
