@@ -18,6 +18,7 @@ pub table Problem   | message: Str {
   no_duration       | "the caption has to end after it starts"
   overlap           | "the caption starts before the one above it has ended"
   no_blank_line     | "a blank line is missing above this caption"
+  mistyped_code     | "a formatting code lacks its > or }"
   control_character | "a cue file can't hold control characters"
 }
 

@@ -110,21 +110,31 @@ fn is_code(text: Str) -> Bool {
     or (upper.starts_with(`{\`) and upper.ends_with("}"))
 }
 
-// Takes the shortest code off the front, or else keeps a character.
-fn projected(line: Str) -> Text {
+// Takes the shortest code off the front, or else keeps a character. Returns none if a code has its
+// opening bracket twice.
+fn projected(line: Str) -> Text? {
   if line.is_empty() { return "" }
+  first = line.first_chars(1)
   for size in 1..=line.size {
-    if line.slice(0, size) is some(front) and is_code(front) { return projected(line[size..]) }
+    if line.slice(0, size) is some(front) and is_code(front) {
+      return if front.count(first) == 1 { projected(line[size..]) } else { none }
+    }
   }
 
-  first = line.first_chars(1)
-  first + projected(line[first.size..])
+  first + (try projected(line[first.size..]))
 }
 
 fn expect_only_codes_dropped(lines: [Text]) {
-  words = parse(block(1, 0, 1000, lines.join("\n"))).flat_map(caption => caption.words)
+  subrip = block(1, 0, 1000, lines.join("\n"))
+  if lines.find_where(line => projected(line) is none) is some(index) {
+    expect parse(subrip) fails InvalidLine { line: index + 3, problem: :mistyped_code }
+    return
+  }
+
+  words = parse(subrip).flat_map(caption => caption.words)
+  plain_lines = lines.filter_map(line => projected(line))
   expect words.map(word => word.text + if word.ends_line { "\n" } else { " " }).join("")
-    == lines.map(line => projected(line).words().list().join(" ") + "\n").join("")
+    == plain_lines.map(line => line.words().list().join(" ") + "\n").join("")
 }
 
 test "any three scraps lose their codes, and nothing else" {
@@ -143,4 +153,42 @@ test "any caption loses the codes on each of its lines, and nothing else" (lines
   expect_only_codes_dropped(
     lines.map(picks => "x" + picks.map(pick => scraps[Int(pick) % scraps.size]).join(""))
   )
+}
+
+table Code | text: Str {
+  italics  | "<i>"
+  font     | `<font color="red">`
+  capitals | "<FONT size=2>"
+  font_end | "</font>"
+  position | `{\an8}`
+  slant    | `{\i1}`
+}
+
+// What was typed for a code's last character, if that's wrong.
+table Slip | text: Str {
+  nothing  | ""
+  bracket  | ")"
+  opening  | "<"
+  brace    | `{`
+}
+
+data TypedCode { code: Code, slip: Slip?, ends_line: Bool }
+
+test "however codes are mistyped, every word between them is kept, or the file is refused" (
+  codes: List<TypedCode>,
+) {
+  var text = ""
+  for at, typed in codes {
+    code = typed.code.text
+    text.add(if typed.slip is some(slip) { code[..code.size - 1] + slip.text } else { code })
+    text.add(" word{at}" + if typed.ends_line { "\n" } else { " " })
+  }
+
+  parsed = parse(block(1, 0, 1000, text)) catch InvalidLine(_) {
+    expect codes.any(typed => typed.slip is not none)
+    return
+  }
+
+  shown = parsed.flat_map(caption => caption.words).map(word => word.text)
+  for at in 0..codes.size { expect shown.has("word{at}") }
 }
