@@ -16,6 +16,7 @@
 10. Lengthening moves no cue's start or end more than `--hold` frames later or `--lead` frames earlier, so nothing drifts along a reel. With both at 0, it changes nothing.
 11. Making a gap never moves a cue's start, and never takes more frames than the gap lacks.
 12. Lengthening never uses up a gap that was asked for.
+13. A code that runs into the next of its kind never takes words away unnoticed.
 
 ## Other rules
 - The old writer's layout, in legacy/cue_writer.py, is the one that the festival's machine reads.
@@ -27,7 +28,7 @@
 - Losing less than a millisecond of a caption doesn't count, since SubRip can't place a frame's edge more exactly. Running past the last reel counts as losing footage.
 - What a caption keeps is added up over all the reels, and compared exactly with one frame at `caption_fps`. So a caption that keeps one frame, less the rounding of its times to milliseconds, is missing.
 - A caption that starts after the last reel ends, or less than a millisecond before, is refused, since nobody reported its footage missing.
-- Formatting codes are dropped in one pass, whatever their letters' case: `<b>`, `<i>`, `<u>`, `<font>` and their closing tags, `<font` and a space up to the next `>` on that line, and `{\` up to the next `}` on that line. Anything else is text, as is a code that's never closed.
+- Formatting codes are dropped in one pass, whatever their letters' case: `<b>`, `<i>`, `<u>`, `<font>` and their closing tags, `<font` and a space up to the next `>` on that line, and `{\` up to the next `}` on that line. Anything else is text, as is a code that's never closed. A `<` or `{` inside a code of the other kind is dropped with it.
 - Dropping a code isn't reported. It's an adjustment, so a cue that loses one that the old writer kept needn't have the old bytes.
 - As in the old writer, spare spaces are dropped, and a caption with no words is skipped. A line may end with LF, CR LF or CR. Outside a code, control characters below a space are refused, apart from tabs.
 - Among a caption's words, a line of times is taken for a missing blank line. So is one that's nearly right, if it's below a number.

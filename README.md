@@ -30,7 +30,9 @@ Where there are fewer, the earlier cue ends sooner, by just enough. Here the fir
 
 Lengthening starts from the cues as `--gap` left them. Cues on one reel that share a caption, such as the parts of a split, grow as a group, so a part may slide, but the empty frames between parts stay as they are. Any other cue is a group alone. A group takes no more than it lacks, first at its end and then at its start. It leaves two empty frames beside the next and previous groups, or `--gap` if that's more. It stays on its reel, and its start never comes earlier across a splice where footage is missing. The report describes the cues as they're saved.
 
-The captions are a SubRip file in UTF-8, timed to a complete copy of the film. Formatting codes, such as `<i>`, `<font …>` and `{\an8}`, are dropped. The second file is the print's inspection report:
+The captions are a SubRip file in UTF-8, timed to a complete copy of the film. Formatting codes, such as `<i>`, `<font …>` and `{\an8}`, are dropped. A `<font ` code is refused, with the line, if another `<` comes before its `>`, and so is a `{\` code if another `{` comes before its `}`. A code that's never closed on its line is shown as text. A mistyped code that's closed by an ordinary `>` or `}` isn't noticed, so `<font color="red"Is 4 > 3?` is shown as `3?`.
+
+The second file is the print's inspection report:
 
     {
       "title": "The Harbour",
@@ -101,7 +103,7 @@ The old reader has to accept each file, and find exactly the times and lines tha
 ## What's only tested
 - Cues that need no adjustment have the old writer's bytes. That's tried on generated texts, untidy SubRip files, overlaps around a frame's edge, and long films. NOTES.md has two mistakes that the old writer let through, and the command refuses.
 - Reading the two input files, and the options. Generated films, at many rates and with many missing stretches, go from text to the old reader, and each time is compared with an exact model's. So is each time in a film of 100 hours and 300 damaged reels.
-- Formatting codes are dropped, and nothing else is. That's compared with a model, on lines that are built from codes and near misses.
+- Formatting codes are dropped, and nothing else is. That's compared with a model, on lines that are built from codes and near misses. Generated captions with mistyped codes keep every word, or are refused.
 - Each part of a split gets at least 20 frames before gaps are made, if any split into cues that fit allows it, and the best such split is chosen. That's compared with a search of every split, on generated captions of up to a dozen words or so.
 - Each group gains all that it can of what it lacks and no more, at its end first, and its earliest too-brief cues have the frames. That's compared with a model that makes gaps and grows groups a frame at a time, on generated films. The limits and the report are also checked on a film of 100 hours.
 - Breaks are sensible, and cues fit the screen or are listed as too large. A cue that's too large is still saved.

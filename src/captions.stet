@@ -71,8 +71,9 @@ fn starts_tag(text: Str) -> Bool {
 }
 
 // The subtitle machine has one typeface and one position, so formatting codes are dropped. Like the
-// old writer, this makes a single pass, so "<<b>i>" leaves "<i>".
-fn without_codes(line: Str) -> Text {
+// old writer, this makes a single pass, so "<<b>i>" leaves "<i>". Returns none if a code runs into
+// the next of its kind, since dropping it would drop the words between them.
+fn without_codes(line: Str) -> Text? {
   // No code is closed after these. Searching from each open one would be slow on a long line.
   last_angle = line.find_last('>') else 0
   last_brace = line.find_last('}') else 0
@@ -84,6 +85,7 @@ fn without_codes(line: Str) -> Text {
     if is_tag or is_override {
       plain.add(line[from..at])
       from = at + line[at..].find_or_end(if is_tag { '>' } else { '}' }) + 1
+      if line[at + 1..from].has(byte) { return none }
     }
   }
 
@@ -98,7 +100,8 @@ fn parse_words(lines: [Str], from: Size, to: Size, caption: Int) -> List<Word> {
       fail invalid(index, :no_blank_line)
     }
 
-    line = without_codes(lines[index]).replace("\t", " ")
+    plain = without_codes(lines[index]) else fail invalid(index, :mistyped_code)
+    line = plain.replace("\t", " ")
     if not cue_file.can_hold(line) { fail invalid(index, :control_character) }
 
     texts = line.words().list()
