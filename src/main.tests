@@ -270,6 +270,41 @@ test "a break stays where it reads best if no split gives each part 20 frames" w
   })
 }
 
+test "speech that's cut off doesn't run into the reply" with scenarios {
+  with_tool(() => {
+    cut_off = "I was only trying to tell you about –"
+    reply = "Nobody asked you what you were trying to do that night."
+    expect report_on(block(1, 1000, 9000, "{cut_off}\n{reply}"), options: every_cue) == """
+      too brief: caption 1, reel 1, frame 24, has 78 of the 888 frames it needs: {cut_off}
+      too brief: caption 1, reel 1, frame 102, has 114 of the 1320 frames it needs: {reply}
+
+      """
+  })
+}
+
+test "the dash of speech that's cut off stays on its reel" with scenarios {
+  with_tool(() => {
+    subrip = block(1, 1000, 9000, "Wait, I only wanted to –\nNobody asked you anything.")
+    expect report_on(subrip, `{"frames": 120}, {"frames": 240}`, every_cue) == """
+      too brief: caption 1, reel 1, frame 24, has 96 of the 576 frames it needs: Wait, I only wanted to –
+      too brief: caption 1, reel 2, frame 0, has 96 of the 624 frames it needs: Nobody asked you anything.
+
+      """
+  })
+}
+
+test "a French quotation ends its sentence" with scenarios {
+  with_tool(() => {
+    quotation = "« Je ne reviendrai jamais ici. »"
+    rest = "Puis il est parti avec son frère vers le village sans nous dire au revoir."
+    expect report_on(block(1, 1000, 9000, "{quotation} {rest}"), options: every_cue) == """
+      too brief: caption 1, reel 1, frame 24, has 59 of the 768 frames it needs: {quotation}
+      too brief: caption 1, reel 1, frame 83, has 133 of the 1776 frames it needs: {rest}
+
+      """
+  })
+}
+
 test "--hold lengthens too-brief cues, and the report describes them as they're saved"
     with scenarios {
   with_tool(() => {
