@@ -185,3 +185,57 @@ test "every part of a split has 20 frames if any split allows it, and no break m
     }
   }
 }
+
+// An underscore is a space before a mark that belongs to the word before it.
+table Phrase    | text: Str {
+  article       | "a "
+  noun          | "harbour "
+  comma         | "slowly, "
+  full_stop     | "gone. "
+  line_end      | "tonight\n"
+  speaker       | "yes.\n- "
+  cut_off       | "about_–\n"
+  hyphens       | "to_--\n"
+  trailing_off  | "and_...\n"
+  song          | "♪ the sea?_♪\n"
+  unseen        | "gone._\u{200f}\n"
+  french        | "« jamais ici._» "
+  question      | "« quoi_?_» "
+  quoted_clause | "« non_», "
+  nested        | "« il dit ‹ non._›_» "
+  english       | "“ Not now,_” "
+  german        | "„ Nie wieder._“ "
+  danish        | "»Aldrig mere._« "
+  straight      | `" Go home._" `
+  single        | "'It's late._' "
+  aside         | "( He left._) "
+  opens_line    | "said: «\nNon._» "
+}
+
+type Phrases = List<Phrase> where 1 <= it.size <= 10
+
+// This is wide enough for each word above, with its marks.
+type Roomy = Columns where 10 <= it <= 42
+
+// Returns each cue's times and lines, with a plain space for each no-break one.
+fn screens_of(text: Str, start: Milliseconds, end: Milliseconds, columns: Columns) -> List<Text> {
+  caption = Caption { number: 1, start, end, words: words_of(text) }
+  retime([caption], print_of(), columns).cues.map(cue => {
+    lines = layout.lines(cue.words, columns).map(line => layout.line_text(line))
+    "{cue.reel + 1} {cue.start}..{cue.end} {lines.join("|").replace("\u{a0}", " ")}"
+  })
+}
+
+// A no-break space takes a column too, but leaves the mark a part of its word.
+test "a space before a closing mark changes no cue, line or time" (
+  phrases: Phrases,
+  columns: Roomy,
+) {
+  text = phrases.map(phrase => phrase.text).join("")
+  for start in [0, 7000, 8500, 9500] {
+    for end in [start + 2000, start + 4000, start + 9000] {
+      expect screens_of(text.replace("_", " "), start, end, columns)
+        == screens_of(text.replace("_", "\u{a0}"), start, end, columns)
+    }
+  }
+}
