@@ -17,6 +17,7 @@
 11. Making a gap never moves a cue's start, and never takes more frames than the gap lacks.
 12. Lengthening never uses up a gap that was asked for.
 13. A code that runs into the next of its kind never takes words away unnoticed.
+14. A space before a closing mark never hides the break after that mark.
 
 ## Other rules
 - The old writer's layout, in legacy/cue_writer.py, is the one that the festival's machine reads.
@@ -37,6 +38,9 @@
 - The translator's lines are kept if there are at most two and they fit. Otherwise each speaker starts a line, and breaks go by preference after a sentence, a clause or one of the translator's lines.
 - A new speaker is a translator's line whose first word starts with any kind of dash. Marks that can't be seen, such as those for right-to-left text, are kept, but don't hide a word's punctuation.
 - A word is whatever lies between spaces, so text with no spaces isn't broken. Lines that are wrapped again are joined by a space.
+- A mark is any punctuation or symbol, or one that can't be seen. Several that stand alone in a row belong to the word before them if the last one does. That word may be on the line above, but a dash that starts a line is still a new speaker.
+- A word is parted from a mark that belongs to it only if they're too wide for a line together. It's never done to save a cue, to give a part its 20 frames, or at a reel change.
+- A quote that stands alone closes if it matches one that's open in its caption, as `“` does after `„`. Otherwise `«`, `“` and their like open, and `»` and `”` close. A straight quote opens if a later one could close it, and otherwise closes.
 - The cues of a split caption share its time in proportion to their characters.
 - When a caption, or its share of one reel, is split to fit the screen, every part gets at least 20 frames, if any split into cues that fit allows it. Among those splits, breaks go by the same preference. If there's none, they go by that preference alone.
 - A word that's wider than the screen is taken to fit on a line by itself, so the other parts of its caption still get their 20 frames.

@@ -2,6 +2,7 @@
 // language, so this goes by punctuation and not by grammar.
 import unicode
 import ./captions { Word }
+import ./marks { is_dash, visible_part }
 
 pub table Break    | cost: Int {
   new_speaker      | 0
@@ -11,17 +12,15 @@ pub table Break    | cost: Int {
   plain            | 140
   after_short_word | 180  // It's likely to be an article or a preposition.
   inseparable      | 600  // It would strand a title, an initial or a punctuation mark.
+  attached         | 600  // It would part a word from its mark, so it's only made for want of room.
 }
 
 const sentence_marks = ".!?…。！？؟।"
 const clause_marks = ",;:–—，、；：،"
 const trailing_marks = sentence_marks + ";:\"')]»”’」"
-const opening_marks = "([«“„¿¡「"
 const titles: List<Text> = ["Dr.", "Mme.", "Mr.", "Mrs.", "Ms.", "Prof.", "Sr.", "Sra.", "St."]
 
-fn is_among(character: Char, marks: Str) -> Bool { marks.chars.has(character) }
-
-fn is_dash(character: Char) -> Bool { unicode.category(character) is :dash_punctuation }
+fn is_among(character: Char, set: Str) -> Bool { set.chars.has(character) }
 
 // A quote that opens in one language closes in another, as “ does in German.
 fn can_close(character: Char) -> Bool {
@@ -29,21 +28,10 @@ fn can_close(character: Char) -> Bool {
     or unicode.category(character) is :initial_punctuation | :final_punctuation | :close_punctuation
 }
 
-// Leaves out direction marks, no-break spaces and the like, which would hide the punctuation.
-fn visible_part(word: Word) -> Text {
-  var visible = ""
-  for character in word.text.chars {
-    if character.is_space() or unicode.is_default_ignorable(character) { continue }
-    visible.push_char(character)
-  }
-
-  visible
-}
-
 // Looks past any closing quotes and brackets.
-fn ends_with_one_of(text: Str, marks: Str) -> Bool {
+fn ends_with_one_of(text: Str, set: Str) -> Bool {
   characters = text.chars.filter(character => not can_close(character))
-  characters.last() is some(last) and is_among(last, marks)
+  characters.last() is some(last) and is_among(last, set)
 }
 
 fn is_initial(text: Str) -> Bool {
@@ -53,7 +41,7 @@ fn is_initial(text: Str) -> Bool {
 fn belongs_with_next(text: Str) -> Bool {
   titles.has(text)
     or is_initial(text)
-    or text.chars.all(character => is_among(character, opening_marks) or is_dash(character))
+    or text.chars.all(character => marks.usually_opens(character) or is_dash(character))
 }
 
 // French sets marks such as these apart from their word.
@@ -61,15 +49,30 @@ fn belongs_with_previous(text: Str) -> Bool {
   text.chars.all(character => is_among(character, trailing_marks))
 }
 
-pub fn between(word: Word, next: Word) -> Break {
-  (before, after) = (visible_part(word), visible_part(next))
-  if word.ends_line and after.chars.first() is some(first) and is_dash(first) {
-    return :new_speaker
+// `before` is what can be seen of `word`, and of any words that it's attached to.
+fn between(before: Str, word: Word, next: Word) -> Break {
+  if next.attachment is :previous { return :attached }
+  if marks.is_new_speaker(word, next) { return :new_speaker }
+  if word.attachment is :next or belongs_with_next(before) { return :inseparable }
+  if next.attachment is :neither and belongs_with_previous(visible_part(next)) {
+    return :inseparable
   }
 
-  if belongs_with_next(before) or belongs_with_previous(after) { return :inseparable }
   if ends_with_one_of(before, sentence_marks) { return :sentence }
   if ends_with_one_of(before, clause_marks) { return :clause }
   if word.ends_line { return :translators_line }
   if before.char_count() <= 3 { :after_short_word } else { :plain }
+}
+
+// Returns the break after each word but the last.
+pub fn among(words: [Word]) -> List<Break> {
+  var kinds = List<Break>(), before = ""
+  for at in 1..words.size {
+    word = words[at - 1]
+    if word.attachment is not :previous { before.clear() }
+    before.add(visible_part(word))
+    kinds.push(between(before, word, words[at]))
+  }
+
+  kinds
 }

@@ -1,17 +1,45 @@
 import ./samples { words_of }
 
-fn break_in(pair: Str) -> Break {
-  words = words_of(pair)
-  between(words[0], words[1])
-}
+fn breaks_in(text: Str) -> List<Break> { among(words_of(text)) }
+
+fn break_in(text: Str) -> Break { breaks_in(text)[0] }
 
 expect break_in(each("here\n-No", "here?\n–")) == :new_speaker
 expect break_in(each("gone. She", "gone?” She", "? Non", "non\u{a0}!\u{a0}» Elle")) == :sentence
 expect break_in(each("gone, and", "(gone;) and")) == :clause
 expect break_in("gone\nand") == :translators_line
-expect break_in(each("gone and", "gone -")) == :plain
+expect break_in(each("gone and", "gone - and")) == :plain
 expect break_in("the boat") == :after_short_word
-expect break_in(each("Dr. Aalto", "J. Aalto", "quoi ?", "« Non", "non »", "- No")) == :inseparable
+expect break_in(each("Dr. Aalto", "J. Aalto", "quoi ? Non", "« Non", "- No")) == :inseparable
+expect break_in(each("gone -", "quoi ?", "non »", "non\n» Puis")) == :attached
+
+test "the break after a mark that ends a line is the one that its word would have with it" {
+  for word in ["gone.", "gone,", "gone", "to", "Dr"] {
+    for mark in ["–", "--", ".", "...", "?", ",", "♪", "%", "\u{200f}", "? »"] {
+      expect breaks_in("{word} {mark}\nand").last()
+        == break_in("{word}{mark.replace(" ", "")}\nand")
+    }
+  }
+}
+
+test "an opening quote or bracket belongs with what follows, even at the end of a line" {
+  mark = each("«", "‹", "“", "‘", "„", "「", "『", "(", "[", "¿", `"`, "'")
+  expect breaks_in("gone. {mark}{each(" ", "\n")}No{mark}") == [:sentence, :inseparable]
+}
+
+test "a straight quote closes if nothing else could close it, whatever apostrophes there are" {
+  expect breaks_in(each(`l'eau. " Puis`, "l'eau. ' L'homme")) == [:attached, :sentence]
+}
+
+test "a speaker's dash isn't attached to the line above, though marks are all that follow it" {
+  expect breaks_in("Hello?\n- ...\n- Hello!")
+    == [:new_speaker, :attached, :new_speaker, :inseparable]
+}
+
+test "marks that open and close by themselves leave a sentence's end where it is" {
+  expect break_in("gone. [...] She") == :sentence
+  expect breaks_in("gone. [ ... ] She") == [:sentence, :attached, :attached, :sentence]
+}
 
 // These are the direction marks, embeddings and isolates, and a zero-width and a no-break space.
 const unseen_marks = "\u{200e}\u{200f}\u{61c}\u{202a}\u{202b}\u{202c}\u{2067}\u{2069}\u{200b}\u{a0}"
@@ -44,5 +72,11 @@ test "any dash at the start of a line is a new speaker" {
 test "a sentence can end inside any language's quotes or brackets" {
   for mark in characters_in([:initial_punctuation, :final_punctuation, :close_punctuation]) {
     expect break_in("gone.{mark} She") == :sentence
+  }
+}
+
+test "a space before any language's closing quote or bracket doesn't hide a sentence's end" {
+  for mark in characters_in([:final_punctuation, :close_punctuation]) {
+    expect breaks_in("gone. {mark} She") == [:attached, :sentence]
   }
 }

@@ -1,13 +1,14 @@
 // Reads the translator's captions from a SubRip (.srt) file.
 import unicode
 import ./cue_file
+import ./marks { Attachment }
 
 // SubRip has two digits for the hour.
 pub type Milliseconds = Int where 0 <= it < 100 * 60 * 60 * 1000
 
 // `caption` is the number of the caption that it came from, and `ends_line` says that the
-// translator ended a line with it.
-pub data Word { text: Text, caption: Int, ends_line: Bool }
+// translator ended a line with it. A mark that stands alone may be attached to a neighbor.
+pub data Word { text: Text, caption: Int, ends_line: Bool, attachment: Attachment = :neither }
 
 pub data Caption { number: Int, start: Milliseconds, end: Milliseconds, words: List<Word> }
   where start < end, words.size > 0
@@ -110,6 +111,7 @@ fn parse_words(lines: [Str], from: Size, to: Size, caption: Int) -> List<Word> {
     }
   }
 
+  marks.attach(edit words)
   words
 }
 

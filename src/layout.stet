@@ -21,21 +21,31 @@ const cost_of_empty_screen = 240
 type Measured { offsets: List<Int>, breaks: List<Break> }
 
 fn Measured.new(words: [Word]) -> Measured {
-  var offsets: List<Int> = [0], kinds = List<Break>()
+  var offsets: List<Int> = [0]
   for at, word in words {
     offsets.push(offsets[at] + unicode.display_width(word.text) + 1)
-    if at > 0 { kinds.push(breaks.between(words[at - 1], word)) }
   }
 
-  Measured { offsets, breaks: kinds }
+  Measured { offsets, breaks: breaks.among(words) }
 }
 
 fn Measured.word_count(self) -> Int { @offsets.size - 1 }
 
 fn Measured.width(self, start: Int, end: Int) -> Int { @offsets[end] - @offsets[start] - 1 }
 
-fn Measured.break_cost(self, position: Int) -> Int {
-  if 0 < position < @word_count() { @breaks[position - 1].cost } else { 0 }
+// The words' own start and end are as good as a sentence's.
+fn Measured.break_at(self, position: Int) -> Break {
+  if 0 < position < @word_count() { @breaks[position - 1] } else { :sentence }
+}
+
+fn Measured.break_cost(self, position: Int) -> Int { @break_at(position).cost }
+
+// A word is only parted from its marks if they're too wide for a line together.
+fn Measured.can_break_at(self, position: Int, columns: Columns) -> Bool {
+  var start = position, end = position
+  while @break_at(start) is :attached and @width(start, end) <= columns { start -= 1 }
+  while @break_at(end) is :attached and @width(start, end) <= columns { end += 1 }
+  start == end or @width(start, end) > columns
 }
 
 // A word is never broken, so one alone is a line however wide it is.
@@ -56,6 +66,7 @@ fn Measured.wrap(self, start: Int, end: Int, columns: Columns) -> Screenful? {
   var best: Screenful? = none
   for middle in start + 1..end {
     if not (@fits_line(start, middle, columns) and @fits_line(middle, end, columns)) { continue }
+    if not @can_break_at(middle, columns) { continue }
     unevenness = (@width(start, middle) - @width(middle, end)).abs()
     cost = @break_cost(middle) + unevenness * cost_per_uneven_column
     keep_cheaper(edit best, Screenful { first_line_end: middle, end, cost })
@@ -95,6 +106,7 @@ fn Measured.screenfuls_where(
   best_from[count] = Screenful { first_line_end: count, end: count, cost: 0 }
   for start in reverse 0..count {
     for end in start + 1..=count {
+      if not @can_break_at(end, columns) { continue }
       wrapped = @wrap(start, end, columns) else break
       if best_from[end] is some(rest) and is_allowed(start, end) {
         cost = @cost_as_part(start, wrapped, columns) + rest.cost
@@ -176,7 +188,7 @@ pub fn lines(words: [Word], columns: Columns) -> List<List<Word>> {
 // Returns the best position from `earliest` on, for a break that should come after `ideal` columns.
 fn Measured.break_near(self, ideal: Int, earliest: Int) -> Int {
   positions = List.filled_by(@offsets.size - earliest, index => earliest + index)
-  best = positions.min_by(position => {
+  best = positions.filter(position => @break_at(position) != :attached).min_by(position => {
     @break_cost(position) + (@offsets[position] - ideal).abs() * cost_per_mistimed_column
   })
 

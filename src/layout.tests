@@ -61,6 +61,17 @@ test "a line is wrapped after a sentence in German quotes" {
     == ["Er sagte: „Die Boote kommen heute spät.“|Dann ging er fort."]
 }
 
+test "a mark stays with its word, though parting them would save a cue" {
+  expect laid_out(
+    "I was only trying to tell you all about it –\nNobody asked you what you wanted to do."
+  ) == ["I was only trying to tell|you all about it –", "Nobody asked you what you wanted to do."]
+}
+
+test "a mark leaves its word if they're too wide for a line together" {
+  expect laid_out("Je reviendrai. » Oui", columns: 13).join("|") == "Je|reviendrai. »|Oui"
+  expect laid_out("Je reviendrai. » Oui", columns: 12).join("|") == "Je|reviendrai.|» Oui"
+}
+
 test "a word wider than the screen has a line to itself" {
   expect laid_out("an unpronounceable name", columns: 8).join("|") == "an|unpronounceable|name"
 }
@@ -68,12 +79,7 @@ test "a word wider than the screen has a line to itself" {
 type Narrow = Columns where it <= 50
 type Pace = Int where 0 <= it <= 20
 
-test "every cue fits the screen, and no word is lost" (
-  tokens: Tokens,
-  columns: Narrow,
-  frames_per_word: Pace,
-) {
-  words = words_of(text_of(tokens))
+fn expect_fit(words: [Word], columns: Columns, frames_per_word: Pace) {
   var shown = List<Word>()
   for piece in split(words, even_frames(words, frames_per_word), columns) {
     expect lines(piece, columns).size <= 2
@@ -84,6 +90,32 @@ test "every cue fits the screen, and no word is lost" (
   }
 
   expect shown == words
+}
+
+test "every cue fits the screen, and no word is lost" (
+  tokens: Tokens,
+  columns: Narrow,
+  frames_per_word: Pace,
+) {
+  expect_fit(words_of(text_of(tokens)), columns, frames_per_word)
+}
+
+// Each number picks one of these.
+const pieces_with_marks: List<Text> = [
+  "a ",
+  "harbour ",
+  "» ",
+  "« ",
+  `" `,
+  "♪ ",
+  "... ",
+  "–\n",
+  "- ",
+]
+
+test "cues fit the screen however many marks stand alone" (picks: List<u8>, frames_per_word: Pace) {
+  text = picks.map(pick => pieces_with_marks[Int(pick) % pieces_with_marks.size]).join("")
+  for columns in 1..=16 { expect_fit(words_of("Oh {text}"), columns, frames_per_word) }
 }
 
 // Returns every way to split the words from `start` on into parts that fit, and have `least` words
