@@ -305,6 +305,32 @@ test "a French quotation ends its sentence" with scenarios {
   })
 }
 
+test "Armenian, Amharic and Urdu captions are split between their sentences" with scenarios {
+  sentences: List<Text> = [
+    "Ես երեկ նրան տեսա շուկայում։",
+    "Դրանից հետո նա եղբոր հետ գնաց գյուղ և այլևս չվերադարձավ տուն։",
+    "ትናንት ገበያ ውስጥ አይቼው ነበር።",
+    "ከዚያ በኋላ ከወንድሙ ጋር ወደ መንደሩ ሄደ እና እንደገና ወደ ቤት አልተመለሰም እኛም እስካሁን እየጠበቅነው ነው።",
+    "میں نے اسے کل بازار میں دیکھا تھا۔",
+    "اس کے بعد وہ اپنے بھائی کے ساتھ گاؤں چلا گیا اور پھر واپس نہیں آیا۔",
+  ]
+
+  subrip = block(1, 1000, 9000, sentences[0..2].join(" "))
+    + block(2, 11_000, 19_000, sentences[2..4].join(" "))
+    + block(3, 21_000, 29_000, sentences[4..6].join(" "))
+  with_tool(() => {
+    expect report_on(subrip, `{"frames": 720}`, every_cue) == """
+      too brief: caption 1, reel 1, frame 24, has 61 of the 672 frames it needs: {sentences[0]}
+      too brief: caption 1, reel 1, frame 85, has 131 of the 1464 frames it needs: {sentences[1]}
+      too brief: caption 2, reel 1, frame 264, has 46 of the 528 frames it needs: {sentences[2]}
+      too brief: caption 2, reel 1, frame 310, has 146 of the 1728 frames it needs: {sentences[3]}
+      too brief: caption 3, reel 1, frame 504, has 65 of the 816 frames it needs: {sentences[4]}
+      too brief: caption 3, reel 1, frame 569, has 127 of the 1608 frames it needs: {sentences[5]}
+
+      """
+  })
+}
+
 test "--hold lengthens too-brief cues, and the report describes them as they're saved"
     with scenarios {
   with_tool(() => {
