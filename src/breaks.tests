@@ -80,3 +80,39 @@ test "a space before any language's closing quote or bracket doesn't hide a sent
     expect breaks_in("gone. {mark} She") == [:attached, :sentence]
   }
 }
+
+fn ends_sentence(mark: Char) -> Bool { break_in("gone{mark} She") == :sentence }
+
+test "a sentence can end in every script that Unicode knows to have a mark for that" {
+  ranges = unicode.property_ranges("Sentence_Terminal") else panic("Unicode has this property")
+  terminals = characters_in([:other_punctuation]).filter(mark => {
+    ranges.chunks(2).any(range => range[0] <= Int(mark) <= range[1])
+  })
+
+  scripts = Set.of(terminals.map(mark => unicode.script(mark).label))
+  served = Set.of(terminals.filter(ends_sentence).map(mark => unicode.script(mark).label))
+  expect scripts.size > 30 and scripts.difference(served).keys() == []
+}
+
+// Each is a script's full stop, and the mark that it has for a shorter pause.
+const stops_and_pauses: List<(Char, Char)> = [
+  ('\u{589}', '\u{2024}'),   // Armenian
+  ('\u{6d4}', '\u{60c}'),    // Urdu
+  ('\u{f0d}', '\u{f0b}'),    // Tibetan
+  ('\u{104b}', '\u{104a}'),  // Burmese
+  ('\u{1362}', '\u{1363}'),  // Amharic
+  ('\u{17d4}', '\u{17d6}'),  // Khmer
+  ('\u{1803}', '\u{1802}'),  // Mongolian
+  ('\u{1b5f}', '\u{1b5e}'),  // Balinese
+  ('\u{a9c9}', '\u{a9c8}'),  // Javanese
+  ('\u{ff0e}', '\u{ff0c}'),  // Japanese, at full width
+  ('\u{ff61}', '\u{ff64}'),  // Japanese, at half width
+]
+
+test "a script's full stop does all that a Latin one does, and its pause ends no sentence" {
+  (stop, pause) = each(stops_and_pauses)
+  expect not ends_sentence(pause)
+  for text in ["gone. She", "gone.” She", "gone . She", "gone .\nShe", "gone. » She"] {
+    expect breaks_in(text.replace(".", "{stop}")) == breaks_in(text)
+  }
+}
