@@ -56,11 +56,28 @@ The second file is the print's inspection report:
 | lengthened | A cue gained frames from `--hold` or `--lead`. It's also listed as too brief if it still is. These lines come together, in the order of the cues, after all the others except `no cues`. |
 | no cues | A reel has footage and no cue, as when the captions file is empty or cut off. These lines come last, in reel order. |
 
+The exit code is 0 if the files were saved, whatever the report says. It's 1 if the check through the old reader failed, 2 for bad input, and 3 if the files couldn't be saved, or were saved but the report couldn't be printed.
+
+## Where captions are broken
+The best break is after a sentence, or before a new speaker. A sentence ends with one of these marks, which closing quotes and brackets may follow.
+
+| Writing | Marks that end a sentence |
+|-|-|
+| Latin, Cyrillic and others | `.` `!` `?` `…` `‼` `⁇` `⁈` `⁉` `‽` |
+| Chinese and Japanese | `。` `．` `｡` `！` `？` |
+| Arabic, Persian and Urdu | `۔` `؟` |
+| Armenian | `։` |
+| Amharic | `።` `፧` `፨` |
+| Hindi, Bengali and others | `।` `॥` |
+| Burmese | `။` |
+| Khmer | `។` `៕` |
+| Tibetan | `།` `༎` |
+| Mongolian | `᠃` `᠉` |
+| Rarer marks and scripts | `؝` `؞` `܀` `܁` `܂` `߹` `࠷` `࠹` `࠽` `࠾` `᙮` `᜵` `᜶` `᥄` `᥅` `᪨` `᪩` `᪪` `᪫` `᭎` `᭏` `᭚` `᭛` `᭟` `᭽` `᭾` `᭿` `᰻` `᰼` `᱾` `᱿` `⳹` `⳺` `⳻` `⳾` `⸮` `⸼` `⹓` `⹔` `꓿` `꘎` `꘏` `꛳` `꛷` `꡶` `꡷` `꣎` `꣏` `꤯` `꧉` `꩝` `꩞` `꩟` `꫰` `꫱` `꯫` `︒` `︕` `︖` `﹒` `﹖` `﹗` `𐩖` `𐩗` `𐽕` `𐽖` `𐽗` `𐽘` `𐽙` `𐾆` `𐾇` `𐾈` `𐾉` `𑁇` `𑁈` `𑂾` `𑂿` `𑃀` `𑃁` `𑅁` `𑅂` `𑅃` `𑇅` `𑇆` `𑇍` `𑇞` `𑇟` `𑈸` `𑈹` `𑈻` `𑈼` `𑊩` `𑏔` `𑏕` `𑑋` `𑑌` `𑗂` `𑗃` `𑗉` `𑗊` `𑗋` `𑗌` `𑗍` `𑗎` `𑗏` `𑗐` `𑗑` `𑗒` `𑗓` `𑗔` `𑗕` `𑗖` `𑗗` `𑙁` `𑙂` `𑜼` `𑜽` `𑜾` `𑥄` `𑥆` `𑩂` `𑩃` `𑪛` `𑪜` `𑱁` `𑱂` `𑻷` `𑻸` `𑽃` `𑽄` `𖩮` `𖩯` `𖫵` `𖬷` `𖬸` `𖭄` `𖵮` `𖵯` `𖺘` `𛲟` `𝪈` |
+
 A closing quote or bracket that stands alone, as in `« Non. »`, belongs to the word before it. So does any mark that stands alone at the end of a translator's line, as in `I only wanted to –`, except an opening quote or bracket, which belongs with what follows. Breaks go as if there were no space before the mark, though the space is still shown and counted.
 
 Lines are only broken at spaces. So a long line of Chinese, Japanese or Thai that has none isn't broken, and is reported as too large. When a caption's lines are wrapped again, they're joined by a space, in those languages too.
-
-The exit code is 0 if the files were saved, whatever the report says. It's 1 if the check through the old reader failed, 2 for bad input, and 3 if the files couldn't be saved, or were saved but the report couldn't be printed.
 
 ## What's proved
 The proofs start from the captions and the inspection report once they've been parsed. They say what a run saves if it finishes, and not that every run does.
@@ -109,6 +126,7 @@ The old reader has to accept each file, and find exactly the times and lines tha
 - Each part of a split gets at least 20 frames before gaps are made, if any split into cues that fit allows it, and the best such split is chosen. That's compared with a search of every split, on generated captions of up to a dozen words or so.
 - Each group gains all that it can of what it lacks and no more, at its end first, and its earliest too-brief cues have the frames. That's compared with a model that makes gaps and grows groups a frame at a time, on generated films. The limits and the report are also checked on a film of 100 hours.
 - A space before a closing mark changes no break. Generated captions with many kinds of marks have the same cues, lines and times as they do with a no-break space there.
+- The marks that end a sentence are just those in the table above.
 - Breaks are sensible, and cues fit the screen or are listed as too large. A cue that's too large is still saved.
 - The files have the right names, and reach the disk. The folder appears whole or not at all, despite a crash, a failing disk or a second run.
 - The old writer and reader themselves.

@@ -15,12 +15,26 @@ pub table Break    | cost: Int {
   attached         | 600  // It would part a word from its mark, so it's only made for want of room.
 }
 
-const sentence_marks = ".!?…。！？؟।"
-const clause_marks = ",;:–—，、；：،"
-const trailing_marks = sentence_marks + ";:\"')]»”’」"
-const titles: List<Text> = ["Dr.", "Mme.", "Mr.", "Mrs.", "Ms.", "Prof.", "Sr.", "Sra.", "St."]
+// Unicode's list lacks the ellipsis, and the Tibetan and Coptic full stops. It has marks that are
+// only a pause in Armenian, Burmese, Balinese and Javanese.
+fn find_sentence_marks() -> Set<Char> {
+  ranges = unicode.property_ranges("Sentence_Terminal") else panic("Unicode has this property")
+  var found = set_of("…།༎⳾")
+  for range in ranges.chunks(2) {
+    for code in range[0]..=range[1] {
+      found.add(Char.of(u32(code)) else panic("a mark is a character"))
+    }
+  }
 
-fn is_among(character: Char, set: Str) -> Bool { set.chars.has(character) }
+  found.difference(set_of("․၊᭞꧈"))
+}
+
+fn set_of(characters: Str) -> Set<Char> { Set.of(characters.char_list()) }
+
+const sentence_marks = find_sentence_marks()
+const clause_marks = set_of(",;:–—，、；：،")
+const trailing_marks = sentence_marks.union(set_of(";:\"')]»”’」"))
+const titles: List<Text> = ["Dr.", "Mme.", "Mr.", "Mrs.", "Ms.", "Prof.", "Sr.", "Sra.", "St."]
 
 // A quote that opens in one language closes in another, as “ does in German.
 fn can_close(character: Char) -> Bool {
@@ -29,9 +43,9 @@ fn can_close(character: Char) -> Bool {
 }
 
 // Looks past any closing quotes and brackets.
-fn ends_with_one_of(text: Str, set: Str) -> Bool {
+fn ends_with_one_of(text: Str, set: Set<Char>) -> Bool {
   characters = text.chars.filter(character => not can_close(character))
-  characters.last() is some(last) and is_among(last, set)
+  characters.last() is some(last) and set.has(last)
 }
 
 fn is_initial(text: Str) -> Bool {
@@ -46,7 +60,7 @@ fn belongs_with_next(text: Str) -> Bool {
 
 // French sets marks such as these apart from their word.
 fn belongs_with_previous(text: Str) -> Bool {
-  text.chars.all(character => is_among(character, trailing_marks))
+  text.chars.all(character => trailing_marks.has(character))
 }
 
 // `before` is what can be seen of `word`, and of any words that it's attached to.

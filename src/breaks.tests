@@ -116,3 +116,13 @@ test "a script's full stop does all that a Latin one does, and its pause ends no
     expect breaks_in(text.replace(".", "{stop}")) == breaks_in(text)
   }
 }
+
+const readme: [u8] = embed "../README.md"
+
+test "the README lists just the marks that end a sentence" {
+  (_, from_table) = readme.utf8_lossy().cut_text("| Marks that end a sentence |")
+  (rows, _) = (from_table else panic("the README has no such table")).cut_text("\n\n")
+  listed = rows.lines().flat_map(row => row.cut('`').1?.char_list() else [])
+  expect Set.of(listed).difference(set_of("`| "))
+    == Set.of(characters_in([:other_punctuation]).filter(ends_sentence))
+}
