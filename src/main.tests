@@ -331,6 +331,25 @@ test "Armenian, Amharic and Urdu captions are split between their sentences" wit
   })
 }
 
+test "a reel change goes to a nearby speaker or a caption's end, but not to a distant one"
+    with scenarios {
+  with_tool(() => {
+    boats = "Unfortunately nobody has seen the boats. They left before the thunderstorm."
+    subrip = block(1, 8000, 12_000, "- Did you hear that noise outside?\n- Only the wind.")
+      + block(2, 19_000, 21_000, "Run!")
+      + block(3, 29_000, 33_000, boats)
+    reels = `{"frames": 240}, {"frames": 240}, {"frames": 240}, {"frames": 240}`
+    expect report_on(subrip, reels, every_cue) == """
+      too brief: caption 1, reel 1, frame 192, has 48 of the 816 frames it needs: - Did you hear that noise outside?
+      too brief: caption 1, reel 2, frame 0, has 48 of the 384 frames it needs: - Only the wind.
+      too brief: caption 2, reel 2, frame 216, has 24 of the 96 frames it needs: Run!
+      too brief: caption 3, reel 3, frame 216, has 24 of the 480 frames it needs: Unfortunately nobody
+      too brief: caption 3, reel 4, frame 0, has 72 of the 1296 frames it needs: has seen the boats. They left before the thunderstorm.
+
+      """
+  })
+}
+
 test "--hold lengthens too-brief cues, and the report describes them as they're saved"
     with scenarios {
   with_tool(() => {
