@@ -18,6 +18,7 @@
 12. Lengthening never uses up a gap that was asked for.
 13. A code that runs into the next of its kind never takes words away unnoticed.
 14. A space before a closing mark never hides the break after that mark.
+15. A reel change never divides a sentence when one ends within twelve columns of the exact place.
 
 ## Other rules
 - The old writer's layout, in legacy/cue_writer.py, is the one that the festival's machine reads.
@@ -44,7 +45,7 @@
 - The cues of a split caption share its time in proportion to their characters.
 - When a caption, or its share of one reel, is split to fit the screen, every part gets at least 20 frames, if any split into cues that fit allows it. Among those splits, breaks go by the same preference. If there's none, they go by that preference alone.
 - A word that's wider than the screen is taken to fit on a line by itself, so the other parts of its caption still get their 20 frames.
-- At a reel change, the words are shared in proportion to the time on each side, at a nearby break. A short caption, or one with little time on one side, may go whole to one reel.
+- The exact place of a reel change goes by the footage that the print still has on each side. A reel where the caption's time rounds to no frames gets none of its words, if another has frames for it.
 - Where fewer than `--gap` frames are empty before the next cue on its reel, a cue ends sooner, by just enough, but it always keeps one frame. That goes for the parts of a split too. A reel's last cue is left alone, whatever the next reel has.
 - Gaps are made after rounding, breaks, joins and what's missing or shortened are decided, so a part that was given 20 frames may be left with fewer. A cue that ends sooner counts as adjusted, and has no report line for that.
 - Lengthening comes last, starts from the cues as `--gap` left them, and moves times by whole frames. It changes no break or join, nor what's missing or shortened. A cue that it moves counts as adjusted.

@@ -77,6 +77,8 @@ The best break is after a sentence, or before a new speaker. A sentence ends wit
 
 A closing quote or bracket that stands alone, as in `« Non. »`, belongs to the word before it. So does any mark that stands alone at the end of a translator's line, as in `I only wanted to –`, except an opening quote or bracket, which belongs with what follows. Breaks go as if there were no space before the mark, though the space is still shown and counted.
 
+At a reel change, the caption's time on each side gives an exact place in its text, in columns, counting a space after every word. If a sentence ends or a new speaker starts within twelve columns of that, twelve included, the caption is divided at the nearest such place. Its own start and end count as such places, so it may go whole to one reel, and a tie goes to the later place. Otherwise it's divided at a nearby break, by preference after a clause or one of the translator's lines.
+
 Lines are only broken at spaces. So a long line of Chinese, Japanese or Thai that has none isn't broken, and is reported as too large. When a caption's lines are wrapped again, they're joined by a space, in those languages too.
 
 ## What's proved
@@ -88,7 +90,8 @@ The proofs start from the captions and the inspection report once they've been p
 **Times, before any gaps or lengthening** (src/plans.stet says what they should be)
 - Each cue starts and ends on the frames nearest to its exact times, so error can't accumulate. Those times come from its caption's own, the two rates, and the footage that its reel still has. The cues of a split caption share its time on each reel by their characters.
 - The one exception is a cue that rounds to no frames. It's shown for one, or joins the cue that has that frame, whose times don't change. Two cues that each have frames are never joined.
-- A cue is only put on a reel that has some of its caption's footage. Which words go on each side of a reel change, or of any other break, is only tested.
+- A cue is only put on a reel that has some of its caption's footage. Which words go on each side of a reel change, or of any other break, is only tested, apart from the next point.
+- The place that's chosen for a reel change is the nearest sentence's end or new speaker, if one of those that are left is within twelve columns of the exact place. Finding the sentences and speakers, counting the columns and the time on each side, ties, and cutting the caption at that place are only tested.
 - Two cues are never on the screen at once, and each lies inside its reel's count of frames. That count is the nearest to the reel's exact length, and at least one if it has any footage.
 
 **Gaps**
@@ -127,6 +130,7 @@ The old reader has to accept each file, and find exactly the times and lines tha
 - Each group gains all that it can of what it lacks and no more, at its end first, and its earliest too-brief cues have the frames. That's compared with a model that makes gaps and grows groups a frame at a time, on generated films. The limits and the report are also checked on a film of 100 hours.
 - A space before a closing mark changes no break. Generated captions with many kinds of marks have the same cues, lines and times as they do with a no-break space there.
 - The marks that end a sentence are just those in the table above.
+- The whole rule for a reel change is compared with a model, on generated captions over two reels and three.
 - Breaks are sensible, and cues fit the screen or are listed as too large. A cue that's too large is still saved.
 - The files have the right names, and reach the disk. The folder appears whole or not at all, despite a crash, a failing disk or a second run.
 - The old writer and reader themselves.

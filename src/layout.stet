@@ -11,6 +11,9 @@ pub const min_frames = 20
 
 pub type Columns = Int where it >= 1
 
+// A reel change moves up to this far from its exact place, to leave a sentence whole.
+const max_columns_to_sentence = 12
+
 // These are weighed against a Break's cost.
 const cost_per_uneven_column = 4
 const cost_per_mistimed_column = 20
@@ -195,6 +198,51 @@ fn Measured.break_near(self, ideal: Int, earliest: Int) -> Int {
   best else panic("there's always a position after the last word")
 }
 
+fn Measured.is_between_sentences(self, position: Int) -> Bool {
+  @break_at(position) is :sentence | :new_speaker
+}
+
+// Returns the columns from the position to the exact place where `elapsed / total` of the words
+// have passed. It's multiplied by `total`, which keeps it whole.
+fn Measured.distance(self, position: Int, elapsed: Int, total: Int) -> i128 {
+  (i128(@offsets[position]) * total - i128(@offsets[@word_count()]) * elapsed).abs()
+}
+
+// Returns the position from `earliest` on for a reel change, which comes after `elapsed / total` of
+// the words' time.
+fn Measured.reel_change(self, elapsed: Int, total: Int, earliest: Int) -> Int {
+  // It never divides a sentence when one ends within twelve columns, nor passes a nearer end.
+  claim every position in earliest..@offsets.size {
+    if @is_between_sentences(position) and @distance(position, elapsed, total) <= 12 * total {
+      @is_between_sentences(result)
+        and @distance(result, elapsed, total) <= @distance(position, elapsed, total)
+    }
+  }
+
+  var nearest: Int? = none, least = i128(total) * max_columns_to_sentence
+  for position in earliest..@offsets.size {
+    invariant match nearest {
+      some(found) => @is_between_sentences(found) and least == @distance(found, elapsed, total)
+      none => least == 12 * total
+    }
+
+    invariant every earlier in earliest..position {
+      if @is_between_sentences(earlier) {
+        least <= @distance(earlier, elapsed, total)
+          and (nearest is not none or least < @distance(earlier, elapsed, total))
+      }
+    }
+
+    distance = @distance(position, elapsed, total)
+    if @is_between_sentences(position) and distance <= least {
+      nearest = position
+      least = distance
+    }
+  }
+
+  nearest else @break_near(Int(i128(@offsets[@word_count()]) * elapsed / total), earliest)
+}
+
 // Shares the words out in proportion to the durations. A short duration may get none.
 pub fn divide(words: [Word], durations: [Int]) -> List<List<Word>> {
   require durations.size > 0
@@ -207,7 +255,7 @@ pub fn divide(words: [Word], durations: [Int]) -> List<List<Word>> {
     invariant shares.size == at and 0 <= start <= words.size and joined(shares) == words[..start]
 
     elapsed += duration
-    end = measured.break_near(Int(i128(measured.offsets[words.size]) * elapsed / total), start)
+    end = measured.reel_change(elapsed, total, start)
     shares.push(words[start..end])
     start = end
   }

@@ -44,8 +44,16 @@ test "a caption is divided at a reel change, at a nearby break" {
 }
 
 test "a good break that's far from the reel change doesn't move words to the wrong reel" {
-  expect cues_of(print_of(), 8000, 12_000, "Look out. Those heavy boats never turn back")
+  // The sentence ends twelve columns before the middle, and a millisecond makes that more.
+  text = "Look out. Those heavy boats never turn back"
+  expect cues_of(print_of(), 8000, 12_000, text)
+    == ["1 192..240 Look out.", "2 0..48 Those heavy boats never turn back"]
+  expect cues_of(print_of(), 7999, 12_000, text)
     == ["1 192..240 Look out. Those heavy", "2 0..48 boats never turn back"]
+}
+
+test "a caption of one character goes to the reel that has most of its time" {
+  expect cues_of(print_of(), 6000, 10_050, "♪") == ["1 144..240 ♪"]
 }
 
 test "a caption stays whole if it has one word, or little time on one side" {
