@@ -1,7 +1,7 @@
 # Notes
 
 ## Open questions
-- A cue that starts N frames or fewer before the next can't leave `--gap N` and still be shown. Rule 3 comes first, so it keeps one frame, and the gap after it stays short, even if lengthening then gives it more. The report doesn't mention the short gap. Is that right, or should such a cue be joined to the next, or have a report line?
+None.
 
 ## Rules that must always hold
 1. Two cues are never on the screen at once.
@@ -47,6 +47,7 @@
 - A word that's wider than the screen is taken to fit on a line by itself, so the other parts of its caption still get their 20 frames.
 - The exact place of a reel change goes by the footage that the print still has on each side. A reel where the caption's time rounds to no frames gets none of its words, if another has frames for it.
 - Where fewer than `--gap` frames are empty before the next cue on its reel, a cue ends sooner, by just enough, but it always keeps one frame. That goes for the parts of a split too. A reel's last cue is left alone, whatever the next reel has.
+- A cue with no room for its gap keeps one frame, isn't joined, and is reported only if it's too brief. Its gap stays short even if `--lead` gives it frames.
 - Gaps are made after rounding, breaks, joins and what's missing or shortened are decided, so a part that was given 20 frames may be left with fewer. A cue that ends sooner counts as adjusted, and has no report line for that.
 - Lengthening comes last, starts from the cues as `--gap` left them, and moves times by whole frames. It changes no break or join, nor what's missing or shortened. A cue that it moves counts as adjusted.
 - Cues on one reel that share a caption form a group, and any other cue is a group alone. A joined cue links the groups of all its captions. Two captions that have the same number are still two captions.

@@ -555,6 +555,15 @@ test "a cue with no room for a gap keeps a frame and its words, and is reported 
   })
 }
 
+test "a gap that had no room stays short, though --lead gives its cue frames" with scenarios {
+  with_tool(() => {
+    subrip = block(1, 1000, 1042, "Wait") + block(2, 1042, 3000, "Come inside.")
+    expect report_on(subrip, options: "--gap 2 --lead 24")
+      == "lengthened: caption 1, reel 1, frame 5, from 1 to 20 frames: Wait\n"
+    expect first_reels_cues() == ["CUE 000005 000024 Wait", "CUE 000025 000071 Come inside."]
+  })
+}
+
 test "lengthening leaves a gap of more than two frames" with scenarios {
   with_tool(() => {
     subrip = block(1, 1000, 1500, "Who is there?")
