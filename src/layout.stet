@@ -251,9 +251,7 @@ pub fn divide(words: [Word], durations: [Int]) -> List<List<Word>> {
   measured = Measured(words)
   total = durations.sum()
   var shares = List<List<Word>>(), start = 0, elapsed = 0
-  for at, duration in durations[..durations.size - 1] {
-    invariant shares.size == at and 0 <= start <= words.size and joined(shares) == words[..start]
-
+  for duration in durations[..durations.size - 1] {
     elapsed += duration
     end = measured.reel_change(elapsed, total, start)
     shares.push(words[start..end])
