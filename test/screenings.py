@@ -67,6 +67,15 @@ class Screenings(unittest.TestCase):
         (cue,) = read_reel((folder / "reel-01.cue").read_bytes()).cues
         self.assertTrue(cue.lines == [text])
 
+    def test_a_caption_of_many_quotations_has_whole_ones_on_each_of_300_reels(self):
+        quotation = '" Non merci. "'
+        text = " ".join([quotation] * 30_000)
+        folder = run_command("quotes", [(0, 99 * HOUR, text)], 24, 24, [{"frames": 28_501}] * 300)
+        reels = sorted(map(read_reel, cue_files(folder).values()), key=lambda reel: reel.number)
+        cues = [" ".join(cue.lines) for reel in reels for cue in reel.cues]
+        self.assertTrue(" ".join(cues) == text)
+        self.assertEqual([cue for cue in cues if cue.replace(quotation, "").strip()], [])
+
     def test_every_time_in_the_longest_film_is_the_exact_one_rounded_once(self):
         caption_fps, projection_fps = Fraction(24_000, 1001), Fraction(37, 2)
         length, gap_start, gap_length = 28_801, 9_001, 333
