@@ -91,7 +91,7 @@ The proofs start from the captions and the inspection report once they've been p
 - Each cue starts and ends on the frames nearest to its exact times, so error can't accumulate. Those times come from its caption's own, the two rates, and the footage that its reel still has. The cues of a split caption share its time on each reel by their characters.
 - The one exception is a cue that rounds to no frames. It's shown for one, or joins the cue that has that frame, whose times don't change. Two cues that each have frames are never joined.
 - A cue is only put on a reel that has some of its caption's footage. Which words go on each side of a reel change, or of any other break, is only tested, apart from the next point.
-- The place that's chosen for a reel change is the nearest sentence's end or new speaker, if one of those that are left is within twelve columns of the exact place. Finding the sentences and speakers, counting the columns and the time on each side, ties, and cutting the caption at that place are only tested.
+- The place that's chosen for a reel change is the nearest sentence's end or new speaker, if there's one within twelve columns of the exact place. For a caption's second reel change, that leaves out the places before its first. Finding the sentences and speakers, counting the columns and the time on each side, ties, and cutting the caption at that place are only tested.
 - Two cues are never on the screen at once, and each lies inside its reel's count of frames. That count is the nearest to the reel's exact length, and at least one if it has any footage.
 
 **Gaps**
@@ -126,7 +126,7 @@ The old reader has to accept each file, and find exactly the times and lines tha
 - Cues that need no adjustment have the old writer's bytes. That's tried on generated texts, untidy SubRip files, overlaps around a frame's edge, and long films. NOTES.md has two mistakes that the old writer let through, and the command refuses.
 - Reading the two input files, and the options. Generated films, at many rates and with many missing stretches, go from text to the old reader, and each time is compared with an exact model's. So is each time in a film of 100 hours and 300 damaged reels.
 - Formatting codes are dropped, and nothing else is. That's compared with a model, on lines that are built from codes and near misses. Generated captions with mistyped codes keep every word, or are refused.
-- Each part of a split gets at least 20 frames before gaps are made, if any split into cues that fit allows it, and the best such split is chosen. That's compared with a search of every split, on generated captions of up to a dozen words or so.
+- Each part of a split gets at least 20 frames before gaps are made, if any split into cues that fit allows it without parting a word from its mark, and the best such split is chosen. That's compared with a search of every split, on generated captions of up to a dozen words or so.
 - Each group gains all that it can of what it lacks and no more, at its end first, and its earliest too-brief cues have the frames. That's compared with a model that makes gaps and grows groups a frame at a time, on generated films. The limits and the report are also checked on a film of 100 hours.
 - A space before a closing mark changes no break. Generated captions with many kinds of marks have the same cues, lines and times as they do with a no-break space there.
 - The marks that end a sentence are just those in the table above.
