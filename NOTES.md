@@ -41,7 +41,7 @@ None.
 - A word is whatever lies between spaces, so text with no spaces isn't broken. Lines that are wrapped again are joined by a space.
 - A mark is any punctuation or symbol, or one that can't be seen. Several that stand alone in a row belong to the word before them if the last one does. That word may be on the line above, but a dash that starts a line is still a new speaker.
 - A word is parted from a mark that belongs to it only if they're too wide for a line together. It's never done to save a cue, to give a part its 20 frames, or at a reel change.
-- A quote that stands alone closes if it matches one that's open in its caption, as `“` does after `„`. Otherwise `«`, `“` and their like open, and `»` and `”` close. A straight quote opens if a later one could close it, and otherwise closes.
+- A quote that stands alone closes if it matches one that's open in its caption, as `“` does after `„`. Otherwise `«`, `“` and their like open, and `»` and `”` close. A straight quote opens if the next one could close it, and otherwise closes.
 - The cues of a split caption share its time in proportion to their characters.
 - When a caption, or its share of one reel, is split to fit the screen, every part gets at least 20 frames, if any split into cues that fit allows it. Among those splits, breaks go by the same preference. If there's none, they go by that preference alone.
 - A word that's wider than the screen is taken to fit on a line by itself, so the other parts of its caption still get their 20 frames.

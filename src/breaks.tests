@@ -31,6 +31,11 @@ test "a straight quote closes if nothing else could close it, whatever apostroph
   expect breaks_in(each(`l'eau. " Puis`, "l'eau. ' L'homme")) == [:attached, :sentence]
 }
 
+test "a straight quote from an earlier caption closes, though another quotation follows" {
+  expect breaks_in(`gone. " She said "No."`)[..2] == [:attached, :sentence]
+  expect breaks_in(`gone. " She said "Not now."`)[..2] == [:attached, :sentence]
+}
+
 test "a speaker's dash isn't attached to the line above, though marks are all that follow it" {
   expect breaks_in("Hello?\n- ...\n- Hello!")
     == [:new_speaker, :attached, :new_speaker, :inseparable]

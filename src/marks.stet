@@ -58,7 +58,15 @@ fn side_of(mark: Char, awaited: Set<Char>, later: [Edges]) -> Attachment {
   if awaited.has(mark) or usually_closes(mark) { return :previous }
   if usually_opens(mark) { return :next }
   if not is_straight_quote(mark) { return :neither }
-  if later.any(edges => edges.trailing.chars.has(mark)) { :next } else { :previous }
+
+  // It opens if the next of its kind could close it, which one at the start of a word can't.
+  partner =
+    later.first_where(edges => edges.leading.chars.has(mark) or edges.trailing.chars.has(mark))
+  if partner is some(edges) and (edges.stands_alone or not edges.leading.chars.has(mark)) {
+    return :next
+  }
+
+  :previous
 }
 
 // Returns the way that each word faces, if it stands alone and its quotes and brackets agree.
