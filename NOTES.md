@@ -1,9 +1,5 @@
 # Notes
 
-## Open questions
-- Should a mark that stands alone at the start of a translator's line belong to the word after it? Today an opening `...` goes with the line above, and an unseen mark with a space after it hides a new speaker or the end of the sentence above, at a reel change too.
-- Should a song's `♪` be looked past, as a closing quote is? `boats? ♪` is broken as `boats?♪` is, so it's the end of a line and not of a sentence, and a reel change won't move twelve columns for it.
-
 ## Rules that must always hold
 1. Two cues are never on the screen at once.
 2. No cue crosses a reel change.

@@ -19,7 +19,7 @@ That creates out/harbour, with reel-01.cue, reel-02.cue and the report in report
 
     $ out/cuewriter --gap 2 example/harbour.srt example/print.json out/spaced
 
-Where there are fewer, the earlier cue ends sooner, by just enough. Here the first part of caption 2 ends on frame 385 instead of 387. That has no report line, though a cue that it leaves too brief is listed as usual. A reel's last cue is left alone. A cue always keeps one frame, so one that starts N frames or fewer before the next has a shorter gap, or none.
+Where there are fewer, the earlier cue ends sooner, by just enough. Here the first part of caption 2 ends on frame 385 instead of 387. That has no report line, though a cue that it leaves too brief is listed as usual. A reel's last cue is left alone.
 
 `--hold N` lets a cue that's too brief stay up to N of the machine's frames later, and `--lead N` lets it come up to N earlier. Each is a whole number from 0 to 240, and is 0 unless given. `--hold 24 --lead 6` is a good start:
 
@@ -30,7 +30,7 @@ Where there are fewer, the earlier cue ends sooner, by just enough. Here the fir
 
 Lengthening starts from the cues as `--gap` left them. Cues on one reel that share a caption, such as the parts of a split, grow as a group, so a part may slide, but the empty frames between parts stay as they are. Any other cue is a group alone. A group takes no more than it lacks, first at its end and then at its start. It leaves two empty frames beside the next and previous groups, or `--gap` if that's more. It stays on its reel, and its start never comes earlier across a splice where footage is missing. The report describes the cues as they're saved.
 
-The captions are a SubRip file in UTF-8, timed to a complete copy of the film. Formatting codes, such as `<i>`, `<font …>` and `{\an8}`, are dropped. A `<font ` code is refused, with the line, if another `<` comes before its `>`, and so is a `{\` code if another `{` comes before its `}`. A code that's never closed on its line is shown as text. A mistyped code that's closed by an ordinary `>` or `}` isn't noticed, so `<font color="red"Is 4 > 3?` is shown as `3?`.
+The captions are a SubRip file in UTF-8, timed to a complete copy of the film. Formatting codes, such as `<i>`, `<font …>` and `{\an8}`, are dropped. A `<font ` code is refused, with the line, if another `<` comes before its `>`, and so is a `{\` code if another `{` comes before its `}`. A code that's never closed on its line is shown as text.
 
 The second file is the print's inspection report:
 
@@ -79,7 +79,16 @@ A closing quote or bracket that stands alone, as in `« Non. »`, belongs to the
 
 At a reel change, the caption's time on each side gives an exact place in its text, in columns, counting a space after every word. If a sentence ends or a new speaker starts within twelve columns of that, twelve included, the caption is divided at the nearest such place. Its own start and end count as such places, so it may go whole to one reel, and a tie goes to the later place. Otherwise it's divided at a nearby break, by preference after a clause or one of the translator's lines.
 
-Lines are only broken at spaces. So a long line of Chinese, Japanese or Thai that has none isn't broken, and is reported as too large. When a caption's lines are wrapped again, they're joined by a space, in those languages too.
+## Limits
+- Lines are only broken at spaces, so a long line of Chinese, Japanese or Thai that has none is reported as too large. When lines are wrapped again, a space is put between them, in those languages too.
+- Most abbreviations, such as `Capt.`, are taken for a sentence's end, and `I.` is taken for an initial.
+- A `...` that opens a line, with a space after it, goes with the line above.
+- An unseen mark and a space at the start of a line hide a new speaker, or the end of the sentence above.
+- `boats? ♪` isn't a sentence's end, so a reel change may divide that line.
+- A captions file that's cut off in the last reel isn't noticed if that reel has a cue. Nor is a missing blank line above times that have no hours.
+- A mistyped code isn't noticed if an ordinary `>` or `}` closes it, so `<font color="red"Is 4 > 3?` is shown as `3?`.
+- A cue always keeps one frame, so one that starts `--gap` frames or fewer before the next has a shorter gap, or none.
+- The printed report replaces marks for right-to-left text with `�`. The saved files keep them.
 
 ## What's proved
 The proofs start from the captions and the inspection report once they've been parsed. They say what a run saves if it finishes, and not that every run does.

@@ -46,6 +46,14 @@ test "marks that open and close by themselves leave a sentence's end where it is
   expect breaks_in("gone. [ ... ] She") == [:sentence, :attached, :attached, :sentence]
 }
 
+test "the limits on breaks are as the README gives them" {
+  expect break_in("Capt. Aalto") == :sentence and break_in("I. But") == :inseparable
+  expect breaks_in("gone.\n... and") == [:inseparable, :sentence]
+  expect breaks_in("gone.\n\u{200f} Then") == [:inseparable, :inseparable]
+  expect not breaks_in("gone\n\u{200f} - No").has(:new_speaker)
+  expect breaks_in("boats? ♪\nGone") == [:attached, :translators_line]
+}
+
 // These are the direction marks, embeddings and isolates, and a zero-width and a no-break space.
 const unseen_marks = "\u{200e}\u{200f}\u{61c}\u{202a}\u{202b}\u{202c}\u{2067}\u{2069}\u{200b}\u{a0}"
 
