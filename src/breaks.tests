@@ -10,8 +10,8 @@ expect break_in(each("gone, and", "(gone;) and")) == :clause
 expect break_in("gone\nand") == :translators_line
 expect break_in(each("gone and", "gone - and")) == :plain
 expect break_in("the boat") == :after_short_word
-expect break_in(each("Dr. Aalto", "J. Aalto", "quoi ? Non", "« Non", "- No")) == :inseparable
-expect break_in(each("gone -", "quoi ?", "non »", "non\n» Puis")) == :attached
+expect break_in(each("Dr. Aalto", "J. Aalto", "quoi ? Non", "« Non", "- No")) == :awkward
+expect break_in(each("gone -", "quoi ?", "non »", "non\n» Puis")) == :last_resort
 
 test "the break after a mark that ends a line is the one that its word would have with it" {
   for word in ["gone.", "gone,", "gone", "to", "Dr"] {
@@ -24,34 +24,34 @@ test "the break after a mark that ends a line is the one that its word would hav
 
 test "an opening quote or bracket belongs with what follows, even at the end of a line" {
   mark = each("«", "‹", "“", "‘", "„", "「", "『", "(", "[", "¿", `"`, "'")
-  expect breaks_in("gone. {mark}{each(" ", "\n")}No{mark}") == [:sentence, :inseparable]
+  expect breaks_in("gone. {mark}{each(" ", "\n")}No{mark}") == [:sentence, :awkward]
 }
 
 test "a straight quote closes if nothing else could close it, whatever apostrophes there are" {
-  expect breaks_in(each(`l'eau. " Puis`, "l'eau. ' L'homme")) == [:attached, :sentence]
+  expect breaks_in(each(`l'eau. " Puis`, "l'eau. ' L'homme")) == [:last_resort, :sentence]
 }
 
 test "a straight quote from an earlier caption closes, though another quotation follows" {
-  expect breaks_in(`gone. " She said "No."`)[..2] == [:attached, :sentence]
-  expect breaks_in(`gone. " She said "Not now."`)[..2] == [:attached, :sentence]
+  expect breaks_in(`gone. " She said "No."`)[..2] == [:last_resort, :sentence]
+  expect breaks_in(`gone. " She said "Not now."`)[..2] == [:last_resort, :sentence]
 }
 
-test "a speaker's dash isn't attached to the line above, though marks are all that follow it" {
+test "a speaker's dash isn't bound to the line above, though marks are all that follow it" {
   expect breaks_in("Hello?\n- ...\n- Hello!")
-    == [:new_speaker, :attached, :new_speaker, :inseparable]
+    == [:new_speaker, :last_resort, :new_speaker, :awkward]
 }
 
 test "marks that open and close by themselves leave a sentence's end where it is" {
   expect break_in("gone. [...] She") == :sentence
-  expect breaks_in("gone. [ ... ] She") == [:sentence, :attached, :attached, :sentence]
+  expect breaks_in("gone. [ ... ] She") == [:sentence, :last_resort, :last_resort, :sentence]
 }
 
 test "the limits on breaks are as the README gives them" {
-  expect break_in("Capt. Aalto") == :sentence and break_in("I. But") == :inseparable
-  expect breaks_in("gone.\n... and") == [:inseparable, :sentence]
-  expect breaks_in("gone.\n\u{200f} Then") == [:inseparable, :inseparable]
+  expect break_in("Capt. Aalto") == :sentence and break_in("I. But") == :awkward
+  expect breaks_in("gone.\n... and") == [:awkward, :sentence]
+  expect breaks_in("gone.\n\u{200f} Then") == [:awkward, :awkward]
   expect not breaks_in("gone\n\u{200f} - No").has(:new_speaker)
-  expect breaks_in("boats? ♪\nGone") == [:attached, :translators_line]
+  expect breaks_in("boats? ♪\nGone") == [:last_resort, :translators_line]
 }
 
 // These are the direction marks, embeddings and isolates, and a zero-width and a no-break space.
@@ -90,7 +90,7 @@ test "a sentence can end inside any language's quotes or brackets" {
 
 test "a space before any language's closing quote or bracket doesn't hide a sentence's end" {
   for mark in characters_in([:final_punctuation, :close_punctuation]) {
-    expect breaks_in("gone. {mark} She") == [:attached, :sentence]
+    expect breaks_in("gone. {mark} She") == [:last_resort, :sentence]
   }
 }
 
@@ -136,6 +136,6 @@ test "the README lists just the marks that end a sentence" {
   (_, from_table) = readme.utf8_lossy().cut_text("| Marks that end a sentence |")
   (rows, _) = (from_table else panic("the README has no such table")).cut_text("\n\n")
   listed = rows.lines().flat_map(row => row.cut('`').1?.char_list() else [])
-  expect Set.of(listed).difference(set_of("`| "))
+  expect Set.of(listed).difference(Set.of("`| ".char_list()))
     == Set.of(characters_in([:other_punctuation]).filter(ends_sentence))
 }

@@ -1,14 +1,14 @@
 // Reads the translator's captions from a SubRip (.srt) file.
 import unicode
 import ./cue_file
-import ./marks { Attachment }
+import ./marks { Facing }
 
 // SubRip has two digits for the hour.
 pub type Milliseconds = Int where 0 <= it < 100 * 60 * 60 * 1000
 
 // `caption` is the number of the caption that it came from, and `ends_line` says that the
-// translator ended a line with it. A mark that stands alone may be attached to a neighbor.
-pub data Word { text: Text, caption: Int, ends_line: Bool, attachment: Attachment = :neither }
+// translator ended a line with it. Only a mark that stands alone faces back or forward.
+pub data Word { text: Text, caption: Int, ends_line: Bool, facing: Facing = :unclear }
 
 pub data Caption { number: Int, start: Milliseconds, end: Milliseconds, words: List<Word> }
   where start < end, words.size > 0
@@ -111,7 +111,7 @@ fn parse_words(lines: [Str], from: Size, to: Size, caption: Int) -> List<Word> {
     }
   }
 
-  marks.attach(edit words)
+  marks.orient(edit words)
   words
 }
 

@@ -46,8 +46,8 @@ fn Measured.break_cost(self, position: Int) -> Int { @break_at(position).cost }
 // A word is only parted from its marks if they're too wide for a line together.
 fn Measured.can_break_at(self, position: Int, columns: Columns) -> Bool {
   var start = position, end = position
-  while @break_at(start) is :attached and @width(start, end) <= columns { start -= 1 }
-  while @break_at(end) is :attached and @width(start, end) <= columns { end += 1 }
+  while @break_at(start) is :last_resort and @width(start, end) <= columns { start -= 1 }
+  while @break_at(end) is :last_resort and @width(start, end) <= columns { end += 1 }
   start == end or @width(start, end) > columns
 }
 
@@ -191,7 +191,7 @@ pub fn lines(words: [Word], columns: Columns) -> List<List<Word>> {
 // Returns the best position from `earliest` on, for a break that should come after `ideal` columns.
 fn Measured.break_near(self, ideal: Int, earliest: Int) -> Int {
   positions = List.filled_by(@offsets.size - earliest, index => earliest + index)
-  best = positions.filter(position => @break_at(position) != :attached).min_by(position => {
+  best = positions.filter(position => @break_at(position) != :last_resort).min_by(position => {
     @break_cost(position) + (@offsets[position] - ideal).abs() * cost_per_mistimed_column
   })
 
