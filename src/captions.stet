@@ -10,6 +10,8 @@ pub type Milliseconds = Int where 0 <= it < 100 * 60 * 60 * 1000
 // translator ended a line with it. Only a mark that stands alone faces back or forward.
 pub data Word { text: Text, caption: Int, ends_line: Bool, facing: Facing = :unclear }
 
+pub fn line_text(line: [Word]) -> Text { line.map(word => word.text).join(" ") }
+
 pub data Caption { number: Int, start: Milliseconds, end: Milliseconds, words: List<Word> }
   where start < end, words.size > 0
 

@@ -3,11 +3,9 @@
 import unicode
 import ./breaks { Break }
 import ./captions { Word }
+import ./reading { min_frames }
 
 pub const max_lines = 2
-
-// However short its text is, a cue takes five sixths of a second to notice and read.
-pub const min_frames = 20
 
 pub type Columns = Int where it >= 1
 
@@ -261,5 +259,3 @@ pub fn divide(words: [Word], durations: [Int]) -> List<List<Word>> {
   shares.push(words[start..])
   shares
 }
-
-pub fn line_text(line: [Word]) -> Text { line.map(word => word.text).join(" ") }

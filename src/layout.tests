@@ -1,3 +1,4 @@
+import ./captions { line_text }
 import ./samples { Tokens, text_of, words_of }
 
 fn even_frames(words: [Word], frames_per_word: Int) -> List<Int> {

@@ -4,7 +4,7 @@
 // A group is a cue and its continuations. It grows as a whole, and shares out what it gains.
 import ./footage { Reel }
 import ./prints { Print }
-import ./report { CharactersPerSecond, is_too_brief }
+import ./reading { CharactersPerSecond, is_too_brief }
 import ./schedule { Cue, Schedule, are_in_order }
 import ./spacing { Gap }
 import ./timebase { Timebase }
@@ -24,7 +24,7 @@ pub data Lengthened { schedule: Schedule, gains: List<Int> }
 fn frames_lacking(cue: Cue, speed: CharactersPerSecond) -> Int {
   claim result >= 0 and (result > 0) == is_too_brief(cue, speed)
 
-  max(report.frames_to_read(cue.words, speed) - cue.length(), 0)
+  max(reading.frames_to_read(cue.words, speed) - cue.length(), 0)
 }
 
 // Says that the cue at this position is in the same group as the one before it.

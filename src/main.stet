@@ -12,6 +12,7 @@ import ./layout
 import ./lengthening
 import ./prints { Print }
 import ./read_back { File }
+import ./reading
 import ./report
 import ./retiming
 import ./spacing
@@ -34,14 +35,14 @@ claim never uses files except [files.read, save]
 
 // Retimes a film's captions for its print, and writes a cue file for each reel.
 data Options {
-  captions: cli.File,                              // the translation, as a SubRip (.srt) file
-  print: cli.File,                                 // the print's inspection report, as JSON
-  out: cli.File,                                   // the folder to create
-  columns: layout.Columns = 42,                    // the widest line that the screen can show
-  reading_speed: report.CharactersPerSecond = 17,  // characters that can be read in a second
-  gap: spacing.Gap = 0,                            // frames to leave empty between cues
-  hold: lengthening.Allowance = 0,                 // frames that a too-brief cue may stay later
-  lead: lengthening.Allowance = 0,                 // frames that a too-brief cue may come earlier
+  captions: cli.File,                               // the translation, as a SubRip (.srt) file
+  print: cli.File,                                  // the print's inspection report, as JSON
+  out: cli.File,                                    // the folder to create
+  columns: layout.Columns = 42,                     // the widest line that the screen can show
+  reading_speed: reading.CharactersPerSecond = 17,  // characters that can be read in a second
+  gap: spacing.Gap = 0,                             // frames to leave empty between cues
+  hold: lengthening.Allowance = 0,                  // frames that a too-brief cue may stay later
+  lead: lengthening.Allowance = 0,                  // frames that a too-brief cue may come earlier
 }
 
 Options is cli.Cli { captions as "CAPTIONS", print as "PRINT", out as "OUT" }

@@ -9,6 +9,7 @@ import ./lengthening { Limits }
 import ./old_reader { OldReader }
 import ./prints { Print }
 import ./read_back
+import ./reading
 import ./report
 import ./retiming
 import ./samples { Tokens, block, text_of }
@@ -358,7 +359,7 @@ fn expect_lengthening(
   translation: [ModelCaption],
   columns: layout.Columns,
   limits: Limits,
-  speed: report.CharactersPerSecond,
+  speed: reading.CharactersPerSecond,
 ) {
   // The program is given captions that all have the same number.
   var numbered = "", subrip = ""

@@ -1,6 +1,6 @@
 // Turns a schedule into cue files, and checks them through the old reader.
 import glue
-import ./captions { Caption, Word }
+import ./captions { Caption, Word, line_text }
 import ./cue_file { CueFile, Record }
 import ./layout { Columns }
 import ./old_reader { OldReader }
@@ -43,7 +43,7 @@ spec fn is_reel_of(file: CueFile, schedule: Schedule, reel: Int) -> Bool {
 fn record_of(cue: Cue, columns: Columns) -> Record {
   claim is_record_of(result, cue)
 
-  lines = layout.lines(cue.words, columns).map(line => layout.line_text(line))
+  lines = layout.lines(cue.words, columns).map(line => line_text(line))
   Record { first: cue.start, last: cue.end - 1, lines }
 }
 

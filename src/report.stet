@@ -1,14 +1,12 @@
 // Lists what the translator should look at before the screening.
 import unicode
-import ./captions { Caption, Word }
-import ./layout { Columns, line_text }
+import ./captions { Caption, Word, line_text }
+import ./footage
+import ./layout { Columns }
 import ./prints { Print }
+import ./reading { CharactersPerSecond, frames_to_read, is_too_brief }
 import ./retiming
 import ./schedule { Cue }
-import ./timebase { machine_fps }
-import ./footage
-
-pub type CharactersPerSecond = Int where it >= 1
 
 pub type Finding =
   | missing(Caption)
@@ -18,17 +16,6 @@ pub type Finding =
   | too_large(Cue)
   | lengthened(Cue, gain: Int)
   | no_cues(reel: Size)
-
-fn characters_in(words: [Word]) -> Int { unicode.grapheme_count(line_text(words)) }
-
-pub spec fn is_too_brief(cue: Cue, speed: Int) -> Bool {
-  frames = cue.end - cue.start
-  frames < 20 or characters_in(cue.words) * 24 > frames * speed
-}
-
-pub fn frames_to_read(words: [Word], speed: CharactersPerSecond) -> Int {
-  max((characters_in(words) * machine_fps).ceil_div(speed), layout.min_frames)
-}
 
 fn fits_screen(words: [Word], columns: Columns) -> Bool {
   lines = layout.lines(words, columns)

@@ -1,5 +1,5 @@
 import unicode
-import ./captions { Milliseconds }
+import ./captions { Milliseconds, line_text }
 import ./samples { Tokens, text_of, words_of }
 
 // There are three reels of ten seconds, and the second of them has lost this footage.
@@ -12,7 +12,7 @@ fn print_of(missing: Str = "", projection_fps: Int = 24) -> Print {
 
 fn cues_of(print: Print, start: Milliseconds, end: Milliseconds, text: Str) -> List<Text> {
   schedule = retime([Caption { number: 1, start, end, words: words_of(text) }], print, 42)
-  schedule.cues.map(cue => "{cue.reel + 1} {cue.start}..{cue.end} {layout.line_text(cue.words)}")
+  schedule.cues.map(cue => "{cue.reel + 1} {cue.start}..{cue.end} {line_text(cue.words)}")
 }
 
 test "frames count from the start of the reel, at the projector's speed" {
@@ -229,7 +229,7 @@ type Roomy = Columns where 10 <= it <= 42
 fn screens_of(text: Str, start: Milliseconds, end: Milliseconds, columns: Columns) -> List<Text> {
   caption = Caption { number: 1, start, end, words: words_of(text) }
   retime([caption], print_of(), columns).cues.map(cue => {
-    lines = layout.lines(cue.words, columns).map(line => layout.line_text(line))
+    lines = layout.lines(cue.words, columns).map(line => line_text(line))
     "{cue.reel + 1} {cue.start}..{cue.end} {lines.join("|").replace("\u{a0}", " ")}"
   })
 }

@@ -1,4 +1,4 @@
-import ./layout { line_text }
+import ./captions { line_text }
 import ./samples { words_of }
 
 // Takes and returns (reel, start, end, text) for each cue, on two reels of 100 frames.
