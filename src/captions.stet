@@ -12,6 +12,8 @@ pub data Word { text: Text, caption: Int, ends_line: Bool, facing: Facing = :unc
 
 pub fn line_text(line: [Word]) -> Text { line.map(word => word.text).join(" ") }
 
+pub spec fn flattened(pieces: [List<Word>]) -> List<Word> { pieces.flat_map(piece => piece) }
+
 pub data Caption { number: Int, start: Milliseconds, end: Milliseconds, words: List<Word> }
   where start < end, words.size > 0
 

@@ -1,3 +1,4 @@
+import unicode
 import ./captions { line_text }
 import ./samples { Tokens, text_of, words_of }
 
@@ -121,14 +122,19 @@ test "cues fit the screen however many marks stand alone" (picks: List<u8>, fram
 
 // Returns every way to split the words from `start` on into parts that fit, and have `least` words
 // or more. Each has its cost, and the sizes of its parts.
-fn Measured.splits_from(self, start: Int, least: Int, columns: Columns) -> List<(Int, List<Int>)> {
-  if start == @word_count() { return [(0, [])] }
+fn splits_from(
+  measured: Measured,
+  start: Int,
+  least: Int,
+  columns: Columns,
+) -> List<(Int, List<Int>)> {
+  if start == measured.word_count() { return [(0, [])] }
 
   var splits = List<(Int, List<Int>)>()
-  for end in start + least..=@word_count() {
-    wrapped = @wrap(start, end, columns) else continue
-    for (cost, sizes) in @splits_from(end, least, columns) {
-      splits.push((@cost_as_part(start, wrapped, columns) + cost, [end - start] + sizes))
+  for end in start + least..=measured.word_count() {
+    wrapped = wrap(measured, start, end, columns) else continue
+    for (cost, sizes) in splits_from(measured, end, least, columns) {
+      splits.push((cost_as_part(measured, start, wrapped, columns) + cost, [end - start] + sizes))
     }
   }
 
@@ -143,72 +149,12 @@ test "a split is the cheapest that gives each part 20 frames, or else the cheape
 ) {
   words = words_of(text_of(tokens))
   measured = Measured(words)
-  if measured.wrap(0, words.size, columns) is not none { return }
+  if wrap(measured, 0, words.size, columns) is not none { return }
 
   for (frames_per_word, least) in [(20, 1), (19, 2), (10, 2), (9, 3), (5, 4)] {
     best =
-      measured.splits_from(0, least, columns).min() else measured.splits_from(0, 1, columns).min()
+      splits_from(measured, 0, least, columns).min() else splits_from(measured, 0, 1, columns).min()
     expect split(words, even_frames(words, frames_per_word), columns).map(part => Int(part.size))
       == best?.1
-  }
-}
-
-// `columns` counts a space after every word. A sentence ends after the piece if `is_stop`.
-table Piece | text: Str    | columns: Int | is_stop: Bool {
-  article   | "a "         | 2            | false
-  noun      | "harbour "   | 8            | false
-  wide      | "港町 "      | 5            | false
-  comma     | "slowly, "   | 8            | false
-  line_end  | "tonight\n"  | 8            | false
-  title     | "Dr. Aalto " | 10           | false
-  cut_off   | "to –\n"     | 5            | false
-  full_stop | "gone. "     | 6            | true
-  question  | "été? "      | 5            | true
-  quotation | "« Non. » "  | 9            | true
-  speaker   | "\n- Well "  | 7            | false
-}
-
-type Pieces = List<Piece> where 1 <= it.size <= 14
-
-// Returns the columns before each place where a sentence ends or a speaker starts, in order.
-fn stops_in(pieces: [Piece]) -> List<Int> {
-  var stops: List<Int> = [0], columns = 0
-  for piece in pieces {
-    if piece == :speaker { stops.push(columns) }
-    columns += piece.columns
-    if piece.is_stop { stops.push(columns) }
-  }
-
-  stops + [columns]
-}
-
-fn expect_division(pieces: [Piece], durations: [Int]) {
-  words = words_of(pieces.map(piece => piece.text).join("").replace("\n\n", "\n").trim())
-  shares = divide(words, durations)
-  total = durations.sum()
-  var position = 0
-  for at in 0..durations.size - 1 {
-    // Distances are multiplied by `total`, which keeps them whole.
-    exact = pieces.sum(piece => piece.columns) * durations[..at + 1].sum()
-    nearest = stops_in(pieces).reversed().min_by(stop => (stop * total - exact).abs()) else 0
-    earliest = position
-    position += shares[at].size
-    if (nearest * total - exact).abs() <= 12 * total {
-      expect words[..position].sum(word => unicode.display_width(word.text) + 1) == nearest
-    } else {
-      expect position == Measured(words).break_near(exact / total, earliest)
-    }
-  }
-}
-
-test "a reel change is at the nearest sentence or speaker within twelve columns, if there's one" (
-  pieces: Pieces,
-  middle_reel: u8,
-) {
-  // The exact place moves by a quarter of a column, so it meets every tie and every limit.
-  total = 4 * pieces.sum(piece => piece.columns)
-  for elapsed in 1..total {
-    expect_division(pieces, [elapsed, total - elapsed])
-    expect_division(pieces, [elapsed, 1 + Int(middle_reel), total - elapsed])
   }
 }

@@ -1,6 +1,6 @@
 // Turns a schedule into cue files, and checks them through the old reader.
 import glue
-import ./captions { Caption, Word, line_text }
+import ./captions { Caption, Word, flattened, line_text }
 import ./cue_file { CueFile, Record }
 import ./layout { Columns }
 import ./old_reader { OldReader }
@@ -22,7 +22,7 @@ pub fn Mismatch.message(self) -> Text {
 
 spec fn is_record_of(record: Record, cue: Cue) -> Bool {
   record.first == cue.start and record.last + 1 == cue.end and any lines: List<List<Word>> {
-    layout.joined(lines) == cue.words and are_texts_of(record.lines, lines)
+    flattened(lines) == cue.words and are_texts_of(record.lines, lines)
   }
 }
 

@@ -1,9 +1,10 @@
 // Places each caption on the print, as one cue or several.
-import ./captions { Caption, Word, are_apart }
+import ./captions { Caption, Word, are_apart, flattened }
 import ./footage { Reel, Span }
 import ./layout { Columns }
 import ./plans { fill_showing, is_plan_of, share_time, weight_of, words_to_show }
 import ./prints { Print }
+import ./reel_changes
 import ./schedule { Cue, Schedule, are_in_order, on_reel, words_in }
 import ./timebase { Timebase }
 
@@ -152,7 +153,7 @@ fn Showing.cues(self, words: [Word], timebase: Timebase, columns: Columns) -> Li
   var cues = List<Cue>(), from = 0
   spec total = weight_of(words)
   for at, piece in pieces {
-    invariant words_in(cues) == layout.joined(pieces[..at])
+    invariant words_in(cues) == flattened(pieces[..at])
     invariant 0 <= from <= words.size and words_in(cues) == words[..from]
     invariant every cue in cues { cue.reel == @reel }
     invariant cues.size == at and plans.are_one_group(cues)
@@ -160,7 +161,7 @@ fn Showing.cues(self, words: [Word], timebase: Timebase, columns: Columns) -> Li
     invariant are_in_order(cues) and every cue in cues { cue.end <= frames[from] }
 
     to = from + piece.size
-    prove words == layout.joined(pieces[..at]) + piece + layout.joined(pieces[at + 1..])
+    prove words == flattened(pieces[..at]) + piece + flattened(pieces[at + 1..])
     prove words[..to] == words[..from] + piece
     (start, end) = (frames[from], frames[to])
     spec done = weight_of(words_in(cues))
@@ -186,9 +187,9 @@ fn plan_cues(caption: Caption, print: Print, columns: Columns) -> List<Cue> {
   proof footage.shares_add_up(print.reels, span.start, span.end)
   showings = showings_of(span, print)
   var cues = List<Cue>()
-  shares = layout.divide(caption.words, showings.map(showing => showing.end - showing.start))
+  shares = reel_changes.divide(caption.words, showings.map(showing => showing.end - showing.start))
   for at, words in shares {
-    invariant words_in(cues) == layout.joined(shares[..at])
+    invariant words_in(cues) == flattened(shares[..at])
     invariant are_in_order(cues)
     invariant every cue in cues { at > 0 and cue.reel <= showings[at - 1].reel }
     invariant every reel in 0..print.reels.size {
