@@ -60,16 +60,17 @@ const unseen_marks = "\u{200e}\u{200f}\u{61c}\u{202a}\u{202b}\u{202c}\u{2067}\u{
 test "a mark that can't be seen at the edge of a word never changes a break" {
   mark = each(unseen_marks.char_list())
   for text in ["gone.", "gone?”", "gone,", "gone", "the", "Dr.", "J.", "«", "-"] {
-    for gap in [" ", "\n"] {
+    for space in [" ", "\n"] {
       for next in ["and", "-No", "-", "?", "»"] {
-        expect break_in("{mark}{text}{mark}{gap}{mark}{next}{mark}") == break_in(text + gap + next)
+        expect break_in("{mark}{text}{mark}{space}{mark}{next}{mark}")
+          == break_in(text + space + next)
       }
     }
   }
 }
 
 // Returns each character that Unicode puts in one of these categories.
-fn characters_in(categories: [unicode.Category]) -> List<Char> {
+fn all_characters(categories: [unicode.Category]) -> List<Char> {
   List
     .filled_by(0x2_0000, code => u32(code))
     .filter_map(code => Char.of(code))
@@ -77,19 +78,19 @@ fn characters_in(categories: [unicode.Category]) -> List<Char> {
 }
 
 test "any dash at the start of a line is a new speaker" {
-  for dash in characters_in([:dash_punctuation]) {
+  for dash in all_characters([:dash_punctuation]) {
     expect break_in("here\n{dash}No") == :new_speaker
   }
 }
 
 test "a sentence can end inside any language's quotes or brackets" {
-  for mark in characters_in([:initial_punctuation, :final_punctuation, :close_punctuation]) {
+  for mark in all_characters([:initial_punctuation, :final_punctuation, :close_punctuation]) {
     expect break_in("gone.{mark} She") == :sentence
   }
 }
 
 test "a space before any language's closing quote or bracket doesn't hide a sentence's end" {
-  for mark in characters_in([:final_punctuation, :close_punctuation]) {
+  for mark in all_characters([:final_punctuation, :close_punctuation]) {
     expect breaks_in("gone. {mark} She") == [:last_resort, :sentence]
   }
 }
@@ -98,7 +99,7 @@ fn ends_sentence(mark: Char) -> Bool { break_in("gone{mark} She") == :sentence }
 
 test "a sentence can end in every script that Unicode knows to have a mark for that" {
   ranges = unicode.property_ranges("Sentence_Terminal") else panic("Unicode has this property")
-  terminals = characters_in([:other_punctuation]).filter(mark => {
+  terminals = all_characters([:other_punctuation]).filter(mark => {
     ranges.chunks(2).any(range => range[0] <= Int(mark) <= range[1])
   })
 
@@ -137,5 +138,5 @@ test "the README lists just the marks that end a sentence" {
   (rows, _) = (from_table else panic("the README has no such table")).cut_text("\n\n")
   listed = rows.lines().flat_map(row => row.cut('`').1?.char_list() else [])
   expect Set.of(listed).difference(Set.of("`| ".char_list()))
-    == Set.of(characters_in([:other_punctuation]).filter(ends_sentence))
+    == Set.of(all_characters([:other_punctuation]).filter(ends_sentence))
 }

@@ -206,7 +206,7 @@ table Speed | fps: Str {
   blur      | "1000"
 }
 
-// These are all tiny, so that captions often meet a reel change, a gap or a shared frame.
+// These are all tiny, so that captions often meet a reel change, a loss or a shared frame.
 type Few = Int where 0 <= it <= 6
 data Damaged { before: Few, lost: Few, after: Few }
 data Brief { pause: Few, extra: u8, tokens: Tokens }

@@ -54,16 +54,16 @@ pub spec fn Reel.is_before(self, other: Reel) -> Bool {
   }
 }
 
-// The gaps may be in any order, and may overlap.
-pub fn Reel.new(whole: Span, gaps: [Span]) -> Reel {
+// A loss is a stretch of missing footage. They may be in any order, and may overlap.
+pub fn Reel.new(whole: Span, losses: [Span]) -> Reel {
   // The reel lacks the footage that's reported missing, and no other.
   claim every tick: Int {
-    result.has(tick) == (whole.has(tick) and not covers(gaps, tick))
+    result.has(tick) == (whole.has(tick) and not covers(losses, tick))
   }
 
   var surviving = List<Span>(), start = whole.start
-  in_order = gaps.sorted_by(gap => gap.start)
-  for at, gap in in_order {
+  in_order = losses.sorted_by(loss => loss.start)
+  for at, loss in in_order {
     invariant every stretch in surviving {
       every next in in_order[at..] { stretch.end <= next.start }
     }
@@ -73,9 +73,9 @@ pub fn Reel.new(whole: Span, gaps: [Span]) -> Reel {
         == (whole.has(tick) and not covers(in_order[..at], tick))
     }
 
-    end = min(gap.start, whole.end)
+    end = min(loss.start, whole.end)
     if start < end { surviving.push(Span { start, end }) }
-    start = max(start, gap.end)
+    start = max(start, loss.end)
   }
 
   if start < whole.end { surviving.push(Span { start, end: whole.end }) }
@@ -116,7 +116,7 @@ pub fn Reel.length(self) -> Int {
 pub fn Reel.splices(self) -> List<Int> {
   claim every tick: Int { @has(tick) or result.has(@ticks_before(tick)) } by {
     stretches_count_ticks(self, tick)
-    gap_follows_whole_stretches(@surviving, tick)
+    loss_follows_whole_stretches(@surviving, tick)
   }
 
   var splices: List<Int> = [0]

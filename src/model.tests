@@ -203,7 +203,7 @@ fn expect_fate(start: Int, end: Int, print: Print, fate: Fate) {
 }
 
 test "wherever a caption starts and ends, it's missing just if a loss leaves it under a frame" {
-  // There's a gap inside a reel, one at a reel change, a lone frame, and the end of the film.
+  // There's a loss inside a reel, one at a reel change, a lone frame, and the end of the film.
   var film = Film { captions: each(Fps.high, Fps.pal, Fps.ntsc), projection: :silent, reels: [] }
   film.add_reel(3, [LossDraft { from: 1, extra: 0 }])
   film.add_reel(3, [LossDraft { from: 0, extra: 0 }])

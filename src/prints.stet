@@ -66,8 +66,8 @@ fn span_of(timebase: Timebase, start: FilmFrames, frames: Length) -> Span {
 fn reel_of(inspected: InspectedReel, start: FilmFrames, timebase: Timebase) -> Reel {
   claim inspected.describes(result, start, timebase)
 
-  gaps = inspected.missing.map(loss => span_of(timebase, start + loss.from, loss.frames))
-  Reel(span_of(timebase, start, inspected.frames), gaps)
+  losses = inspected.missing.map(loss => span_of(timebase, start + loss.from, loss.frames))
+  Reel(span_of(timebase, start, inspected.frames), losses)
 }
 
 fn print_of(inspection: Inspection) -> Print {

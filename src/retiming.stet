@@ -101,7 +101,8 @@ fn Showing.frame_after(self, done: Int, total: Int, timebase: Timebase) -> Int {
   timebase.nearest_frame(i128(@start) * total + i128(@end - @start) * done, divisor: total)
 }
 
-fn characters_in(words: [Word]) -> Int {
+// Words share time by their weight, which isn't the count that decides how long they take to read.
+fn weigh(words: [Word]) -> Int {
   claim result == weight_of(words)
 
   words.sum(word => word.text.char_count() + 1)
@@ -113,13 +114,13 @@ fn Showing.frames_around(self, words: [Word], timebase: Timebase) -> List<Int> {
   claim result.size == words.size + 1
   claim every at, frame in result { @is_frame_before(frame, words, at, timebase) }
 
-  total = characters_in(words)
+  total = weigh(words)
   var frames: List<Int> = [@frame_after(0, total, timebase)], done = 0
   for at in 0..words.size {
     invariant frames.size == at + 1 and done == weight_of(words[..at])
     invariant every earlier, frame in frames { @is_frame_before(frame, words, earlier, timebase) }
 
-    done += characters_in(words[at..at + 1])
+    done += weigh(words[at..at + 1])
     frames.push(@frame_after(done, total, timebase))
   }
 

@@ -21,21 +21,21 @@ test "frames count from the start of the reel, at the projector's speed" {
 }
 
 // This is from 12 to 15 seconds into the film.
-const gap = `{"from": 48, "frames": 72}`
+const loss = `{"from": 48, "frames": 72}`
 
 test "missing footage moves the later cues of its own reel, and no others" {
-  expect cues_of(print_of(gap), 11_000, 12_000, "Before") == ["2 24..48 Before"]
-  expect cues_of(print_of(gap), 15_000, 16_000, "After") == ["2 48..72 After"]
-  expect cues_of(print_of(gap), 21_000, 22_000, "Next") == ["3 24..48 Next"]
+  expect cues_of(print_of(loss), 11_000, 12_000, "Before") == ["2 24..48 Before"]
+  expect cues_of(print_of(loss), 15_000, 16_000, "After") == ["2 48..72 After"]
+  expect cues_of(print_of(loss), 21_000, 22_000, "Next") == ["3 24..48 Next"]
 }
 
 test "a caption is left out only if missing footage leaves it less than a frame" {
-  expect cues_of(print_of(gap), 12_000, 15_000, "All gone").is_empty()
-  expect cues_of(print_of(gap), 11_000, 16_000, "Both ends") == ["2 24..72 Both ends"]
-  expect cues_of(print_of(gap), 12_000, each(15_001, 15_041), "A sliver").is_empty()
-  expect cues_of(print_of(gap), 12_000, 15_042, "A frame") == ["2 48..49 A frame"]
-  expect cues_of(print_of(gap), 11_979, 15_021, "Two halves") == ["2 47..49 Two halves"]
-  expect cues_of(print_of(gap), 15_000, 15_001, "Just brief") == ["2 48..49 Just brief"]
+  expect cues_of(print_of(loss), 12_000, 15_000, "All gone").is_empty()
+  expect cues_of(print_of(loss), 11_000, 16_000, "Both ends") == ["2 24..72 Both ends"]
+  expect cues_of(print_of(loss), 12_000, each(15_001, 15_041), "A sliver").is_empty()
+  expect cues_of(print_of(loss), 12_000, 15_042, "A frame") == ["2 48..49 A frame"]
+  expect cues_of(print_of(loss), 11_979, 15_021, "Two halves") == ["2 47..49 Two halves"]
+  expect cues_of(print_of(loss), 15_000, 15_001, "Just brief") == ["2 48..49 Just brief"]
 }
 
 test "a caption is divided at a reel change, at a nearby break" {

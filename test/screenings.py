@@ -78,14 +78,14 @@ class Screenings(unittest.TestCase):
 
     def test_every_time_in_the_longest_film_is_the_exact_one_rounded_once(self):
         caption_fps, projection_fps = Fraction(24_000, 1001), Fraction(37, 2)
-        length, gap_start, gap_length = 28_801, 9_001, 333
-        reel = {"frames": length, "missing": [{"from": gap_start, "frames": gap_length}]}
+        length, loss_start, loss_length = 28_801, 9_001, 333
+        reel = {"frames": length, "missing": [{"from": loss_start, "frames": loss_length}]}
         captions = [(at, at + 3001, " ".join(SENTENCES)) for at in range(0, 100 * HOUR - 3001, 3517)]
         folder = run_command("marathon", captions, caption_fps, projection_fps, [reel] * 300)
 
         def exact_frame(ms, index):
             film = min(max(ms * caption_fps / 1000 - index * length, 0), length)
-            return (film - min(max(film - gap_start, 0), gap_length)) * 24 / projection_fps
+            return (film - min(max(film - loss_start, 0), loss_length)) * 24 / projection_fps
 
         def nearest(frame):
             return math.floor(frame + Fraction(1, 2))
@@ -95,7 +95,7 @@ class Screenings(unittest.TestCase):
         report = set((folder / "report.txt").read_text().splitlines())
         for number, (start, end, text) in enumerate(captions, 1):
             first, last = (ms * caption_fps / 1000 % length for ms in (start, end))
-            lost = min(last, gap_start + gap_length) - max(first, gap_start)
+            lost = min(last, loss_start + loss_length) - max(first, loss_start)
             is_missing = first < last and lost >= caption_fps / 1000 and last - first - lost < 1
             self.assertEqual(f"missing: caption {number}: {text}" in report, is_missing)
             if is_missing:
@@ -115,7 +115,7 @@ class Screenings(unittest.TestCase):
                 for cue, size in zip(parts, sizes):
                     self.assertEqual(cue.first, nearest(time))
                     time += duration * size / sum(sizes)
-                    # A cue that a gap leaves with no frames is still shown for one.
+                    # A cue that a loss leaves with no frames is still shown for one.
                     self.assertEqual(cue.last + 1, max(nearest(time), cue.first + 1))
 
         self.assertIsNone(next(cues, None))

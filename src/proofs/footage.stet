@@ -25,13 +25,13 @@ proof fn stretches_count_ticks(reel: Reel, end: Int) {
 
 spec fn length_of(spans: [Span]) -> Int { spans.sum(span => span.end - span.start) }
 
-proof fn gap_follows_whole_stretches(spans: [Span], tick: Int) {
+proof fn loss_follows_whole_stretches(spans: [Span], tick: Int) {
   require are_in_order(spans)
   claim covers(spans, tick)
     or any count in 0..spans.size + 1 { length_before(spans, tick) == length_of(spans[..count]) }
 
   if spans.last() is some(last) and tick < last.end {
-    gap_follows_whole_stretches(spans[..spans.size - 1], tick)
+    loss_follows_whole_stretches(spans[..spans.size - 1], tick)
   }
 }
 

@@ -12,7 +12,7 @@ pub proof fn plans_are_in_order(plans: [List<Cue>], captions: [Caption], print: 
       plans_are_apart(plans[at], captions[at], plans[last], captions[last], print)
     }
 
-    joined_in_order(plans[..last].flat_map(cues => cues), plans[last])
+    appended_in_order(plans[..last].flat_map(cues => cues), plans[last])
   }
 }
 
@@ -22,7 +22,7 @@ spec fn all_precede(cues: [Cue], later_cues: [Cue]) -> Bool {
   }
 }
 
-proof fn joined_in_order(cues: [Cue], later_cues: [Cue]) {
+proof fn appended_in_order(cues: [Cue], later_cues: [Cue]) {
   require are_in_order(cues), are_in_order(later_cues), all_precede(cues, later_cues)
   claim are_in_order(cues + later_cues)
 }
