@@ -4,18 +4,10 @@ import ./captions
 import ./layout { Columns }
 import ./old_reader { OldReader }
 import ./old_writer { OldWriter }
-import ./prints { Print }
 import ./read_back
 import ./report
 import ./retiming
-import ./samples { Tokens, block, text_of }
-
-fn print_of(reels: [Text], projection_fps: Str) -> Print {
-  prints.parse("""
-    \{"title": "T", "caption_fps": 24, "projection_fps": "{projection_fps}",
-     "reels": [{reels.join(",")}]}
-    """)
-}
+import ./samples { Tokens, block, print_with, reel_json, text_of }
 
 fn written(
   subrip: Str,
@@ -23,22 +15,16 @@ fn written(
   projection_fps: Str = "24",
   columns: Columns = 42,
 ) -> List<List<u8>> {
-  print = print_of(reels, projection_fps)
+  print = print_with(reels, projection_fps: projection_fps)
   translation = captions.parse(subrip)
   schedule = retiming.retime(translation, print, columns)
   read_back.checked_files(schedule, translation, print, columns)
     .map(file => copy file.contents.bytes)
 }
 
-fn complete_reel(frames: Int) -> Text { "\{\"frames\": {frames}}" }
-
-fn damaged_reel(frames: Int, from: Int, lost: Int) -> Text {
-  "\{\"frames\": {frames}, \"missing\": [\{\"from\": {from}, \"frames\": {lost}}]}"
-}
-
 // The old writer kept a tag in capitals, so it's given the one that it drops.
 fn expect_old_bytes(subrip: Str, lengths: [Int]) {
-  expect written(subrip, lengths.map(complete_reel))
+  expect written(subrip, lengths.map(frames => reel_json(frames)))
     == OldWriter.write_film("T", lengths, subrip.replace("<I>", "<i>"))
 }
 
@@ -103,7 +89,7 @@ test "captions are refused for overlapping just when the old writer refused them
         continue
       }
 
-      expect written(subrip, [complete_reel(72)]) == old_files
+      expect written(subrip, [reel_json(72)]) == old_files
     }
   }
 }
@@ -113,7 +99,7 @@ test "captions that overlap within a frame stay separate cues, at a reel change 
   expect_old_bytes(subrip, [72])
   expect_old_bytes(subrip, [48, 24])
 
-  slow = OldReader.read_reel(written(subrip, [complete_reel(72)], projection_fps: "1/10")[0])
+  slow = OldReader.read_reel(written(subrip, [reel_json(72)], projection_fps: "1/10")[0])
   expect slow.records.map(record => (record.first, record.last)) == [(0, 11_519), (11_520, 17_279)]
 }
 
@@ -193,7 +179,7 @@ test "a cue keeps the old writer's bytes when those around it are adjusted" {
     + block(2, 5000, 7013, "Untouched")
     + block(3, 9000, 9900, "Moved")
   before = OldWriter.write_film("T", [240], subrip)[0].utf8_lossy()
-  after = written(subrip, [damaged_reel(240, 192, 10)])[0].utf8_lossy()
+  after = written(subrip, [reel_json(240, [(192, 10)])])[0].utf8_lossy()
   expect after.lines().filter(line => line.starts_with("CUE") and before.lines().has(line))
     == before.lines().filter(line => line.contains("Untouched"))
 }
@@ -219,14 +205,14 @@ test "on any print, cues stay apart and in their reels, and keep every word that
 ) {
   var reels = List<Text>(), is_present = List<Bool>()
   for reel in damage {
-    reels.push(damaged_reel(reel.before + reel.lost + 1 + reel.after, reel.before, reel.lost + 1))
+    reels.push(reel_json(reel.before + reel.lost + 1 + reel.after, [(reel.before, reel.lost + 1)]))
     is_present.grow_by(reel.before, true)
     is_present.grow_by(reel.lost + 1, false)
     is_present.grow_by(reel.after, true)
   }
 
   last_reel = 1 + 7 * drafts.size
-  reels.push(complete_reel(last_reel))
+  reels.push(reel_json(last_reel))
   is_present.grow_by(last_reel, true)
 
   var subrip = "", kept = "", time = 0
@@ -272,8 +258,9 @@ test "every caption has a cue to itself for long enough to read, or is in the re
     if draft.ends_reel and frames > 0 { lengths.push(frames) }
   }
 
-  reels = (lengths + [time + 1]).map(complete_reel)
-  schedule = retiming.retime(captions.parse(subrip), print_of(reels, speed.fps), 42)
+  reels = (lengths + [time + 1]).map(frames => reel_json(frames))
+  schedule =
+    retiming.retime(captions.parse(subrip), print_with(reels, projection_fps: speed.fps), 42)
   listed = report.on_reading(schedule.cues, 42, 17).map(finding => finding.line()).join("\n")
   records =
     written(subrip, reels, speed.fps).flat_map(contents => OldReader.read_reel(contents).records)

@@ -1,4 +1,4 @@
-import ./samples { words_of }
+import ./samples { print_with, reel_json, words_of }
 
 // Each of these needs 20 frames.
 fn cue(start: Int, end: Int, reel: Size = 0) -> Cue {
@@ -10,10 +10,7 @@ fn part_two(start: Int, end: Int) -> Cue { Cue { ..cue(start, end), is_continuat
 // Returns the cues' new times, on two reels of 100 frames. The second has a splice at 50.5 frames,
 // which is on frame 51.
 fn times_after(cues: [Cue], hold: Allowance = 0, lead: Allowance = 0, gap: Gap = 0) -> Text {
-  print = prints.parse("""
-    \{"title": "T", "caption_fps": 48, "projection_fps": 48,
-     "reels": [\{"frames": 200}, \{"frames": 230, "missing": [\{"from": 101, "frames": 30}]}]}
-    """)
+  print = print_with([reel_json(200), reel_json(230, [(101, 30)])], "48", "48")
   lengthened = lengthen(Schedule.of([100, 100], cues), print, Limits { hold, lead, gap }, 17)
   for at, moved in lengthened.schedule.cues {
     expect lengthened.gains[at] == moved.length() - cues[at].length()

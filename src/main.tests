@@ -5,7 +5,7 @@ import server/scenarios {
 }
 import ./cue_file { CueFile }
 import ./old_reader { OldReader }
-import ./samples { block }
+import ./samples { block, print_json, reel_json }
 
 const example_captions: [u8] = embed "../example/harbour.srt"
 const example_print: [u8] = embed "../example/print.json"
@@ -64,23 +64,13 @@ test "the screen's width and the reading speed can be chosen" with scenarios {
   })
 }
 
-// The print is complete, and at the old writer's speed.
-const two_short_reels = `{"title": "T", "caption_fps": 24, "projection_fps": 24, "reels": [{"frames": 240}, {"frames": 240}]}`
-
 test "a caption that's too brief to have a frame of its own is reported" with scenarios {
   with_tool(() => {
-    write_file("p.json", two_short_reels)
-    write_file(
-      "c.srt",
-      [
-        block(1, 980, 1020, "Look."),
-        block(2, 1020, 4000, "Where?"),
-        block(3, 5000, 9990, "Who did it?"),
-        block(3, 9990, 10_000, "He did."),
-      ].join(""),
-    )
-
-    expect run_command("c.srt p.json out").stdout == """
+    subrip = block(1, 980, 1020, "Look.")
+      + block(2, 1020, 4000, "Where?")
+      + block(3, 5000, 9990, "Who did it?")
+      + block(3, 9990, 10_000, "He did.")
+    expect report_on(subrip, ten_second_reels(2)) == """
       joined: caption 1+2, reel 1, frame 24: Look. Where?
       joined: caption 3, reel 1, frame 120: Who did it? He did.
       no cues: reel 2
@@ -93,34 +83,31 @@ test "a caption whose frames are all missing is left out, though its times were 
     with scenarios {
   with_tool(() => {
     // Frame 200 begins at 8,333.3 ms.
-    write_file("c.srt", block(1, 1000, 8333, "Who did it?") + block(2, 8333, 10_000, "He did."))
-    write_file(
-      "p.json",
-      two_short_reels.replace(
-        `[{"frames": 240}`,
-        `[{"frames": 240, "missing": [{"from": 200, "frames": 40}]}`,
-      ),
-    )
-
-    expect run_command("c.srt p.json out").stdout
+    subrip = block(1, 1000, 8333, "Who did it?") + block(2, 8333, 10_000, "He did.")
+    expect report_on(subrip, [reel_json(240, [(200, 40)]), reel_json(240)])
       == "missing: caption 2: He did.\nno cues: reel 2\n"
     expect read_file("out/reel-01.cue") is some(file)
       and file.contains("CUE 000024 000199 Who did it?*")
   })
 }
 
-// Runs the command on a print at the old writer's speed, and returns the report that it saved.
-fn report_on(subrip: Str, reels: Str = `{"frames": 240}`, options: Str = "") -> Text {
+// Runs the command, and returns the report that it printed and saved.
+fn report_on(
+  subrip: Str,
+  reels: [Text] = ten_second_reels(1),
+  options: Str = "",
+  caption_fps: Str = "24",
+  projection_fps: Str = "24",
+) -> Text {
   write_file("c.srt", subrip)
-  write_file(
-    "p.json",
-    `{"title": "T", "caption_fps": 24, "projection_fps": 24, "reels": [` + reels + "]}",
-  )
-
+  write_file("p.json", print_json(reels, caption_fps, projection_fps))
   result = run_command("{options} c.srt p.json out")
-  expect result.exit_code == 0 and read_file("out/report.txt") == result.stdout
+  expect result == CommandResult { stdout: result.stdout }
+  expect read_file("out/report.txt") == result.stdout
   result.stdout
 }
+
+fn ten_second_reels(count: Size) -> List<Text> { List.filled(count, reel_json(240)) }
 
 // Returns the cues that were saved for the first reel, without their checksums.
 fn first_reels_cues() -> List<Text> {
@@ -162,9 +149,8 @@ test "a bracket after a code is text, and so is a code that's never closed" with
 
 test "the report ends with each reel that has footage and no cue" with scenarios {
   with_tool(() => {
-    whole = `{"frames": 240}`
-    lost = `{"frames": 240, "missing": [{"from": 0, "frames": 240}]}`
-    expect report_on(block(1, 1000, 1500, "Only me."), [whole, whole, lost, whole].join(",")) == """
+    (whole, lost) = (reel_json(240), reel_json(240, [(0, 240)]))
+    expect report_on(block(1, 1000, 1500, "Only me."), [whole, whole, lost, whole]) == """
       too brief: caption 1, reel 1, frame 24, has 12 of the 20 frames it needs: Only me.
       no cues: reel 2
       no cues: reel 4
@@ -175,11 +161,15 @@ test "the report ends with each reel that has footage and no cue" with scenarios
 }
 
 // Each reel is ten seconds when it's complete.
-table ReelKind   | missing: Str                 | has_footage: Bool {
-  whole          | ""                           | true
-  half_lost      | `{"from": 0, "frames": 120}` | true
-  one_frame_left | `{"from": 1, "frames": 239}` | true
-  all_lost       | `{"from": 0, "frames": 240}` | false
+table ReelKind   | from: Int | lost: Int | has_footage: Bool {
+  whole          | 0         | 0         | true
+  half_lost      | 0         | 120       | true
+  one_frame_left | 1         | 239       | true
+  all_lost       | 0         | 240       | false
+}
+
+fn ReelKind.json(self) -> Text {
+  if self == :whole { reel_json(240) } else { reel_json(240, [(@from, @lost)]) }
 }
 
 table Placing  | start: Int | end: Int {
@@ -202,9 +192,9 @@ test "the reels in the report are just those that have footage, and whose files 
     subrip.add(block(index, start, free_from, "Hello."))
   }
 
-  reels = drafts.map(draft => "\{\"frames\": 240, \"missing\": [{draft.kind.missing}]}")
+  reels = drafts.map(draft => draft.kind.json())
   with_tool(() => {
-    lines = report_on(subrip, reels.join(",")).lines().map(line => copy line)
+    lines = report_on(subrip, reels).lines().map(line => copy line)
     var expected = lines.filter(line => not line.starts_with("no cues"))
     for index, draft in drafts {
       file = read_file("out/reel-0{index + 1}.cue") else panic("a reel has no file")
@@ -219,7 +209,7 @@ test "the reels in the report are just those that have footage, and whose files 
 
 test "an empty captions file is saved, with every reel in the report" with scenarios {
   with_tool(() => {
-    expect report_on("", `{"frames": 240}, {"frames": 240}`) == "no cues: reel 1\nno cues: reel 2\n"
+    expect report_on("", ten_second_reels(2)) == "no cues: reel 1\nno cues: reel 2\n"
     expect first_reels_cues().is_empty()
   })
 }
@@ -230,7 +220,7 @@ test "an answer that keeps only a sliver of its footage isn't shown under its qu
     subrip = block(1, 5000, 9990, "Who did it?")
       + block(2, 9990, 12_000, "It was the butler.")
       + block(3, 15_000, 18_000, "I knew it.")
-    reels = `{"frames": 240}, {"frames": 240, "missing": [{"from": 0, "frames": 100}]}`
+    reels = [reel_json(240), reel_json(240, [(0, 100)])]
     expect report_on(subrip, reels) == "missing: caption 2: It was the butler.\n"
     expect first_reels_cues() == ["CUE 000120 000239 Who did it?"]
   })
@@ -242,7 +232,7 @@ test "a caption is shown if it keeps one frame, or is briefer and has lost nothi
       + block(2, 5000, 8000, "Next one here.")
       + block(3, 8480, 8520, "Oh!")
       + block(4, 8520, 9900, "What?")
-    expect report_on(subrip, `{"frames": 240, "missing": [{"from": 25, "frames": 95}]}`) == """
+    expect report_on(subrip, [reel_json(240, [(25, 95)])]) == """
       shortened: caption 1: Nearly gone.
       too brief: caption 1, reel 1, frame 24, has 1 of the 20 frames it needs: Nearly gone.
       joined: caption 3+4, reel 1, frame 109: Oh! What?
@@ -285,7 +275,7 @@ test "speech that's cut off doesn't run into the reply" with scenarios {
 test "the dash of speech that's cut off stays on its reel" with scenarios {
   with_tool(() => {
     subrip = block(1, 1000, 9000, "Wait, I only wanted to –\nNobody asked you anything.")
-    expect report_on(subrip, `{"frames": 120}, {"frames": 240}`, every_cue) == """
+    expect report_on(subrip, [reel_json(120), reel_json(240)], every_cue) == """
       too brief: caption 1, reel 1, frame 24, has 96 of the 576 frames it needs: Wait, I only wanted to –
       too brief: caption 1, reel 2, frame 0, has 96 of the 624 frames it needs: Nobody asked you anything.
 
@@ -319,7 +309,7 @@ test "Armenian, Amharic and Urdu captions are split between their sentences" wit
     + block(2, 11_000, 19_000, sentences[2..4].join(" "))
     + block(3, 21_000, 29_000, sentences[4..6].join(" "))
   with_tool(() => {
-    expect report_on(subrip, `{"frames": 720}`, every_cue) == """
+    expect report_on(subrip, [reel_json(720)], every_cue) == """
       too brief: caption 1, reel 1, frame 24, has 61 of the 672 frames it needs: {sentences[0]}
       too brief: caption 1, reel 1, frame 85, has 131 of the 1464 frames it needs: {sentences[1]}
       too brief: caption 2, reel 1, frame 264, has 46 of the 528 frames it needs: {sentences[2]}
@@ -338,8 +328,7 @@ test "a reel change goes to a nearby speaker or a caption's end, but not to a di
     subrip = block(1, 8000, 12_000, "- Did you hear that noise outside?\n- Only the wind.")
       + block(2, 19_000, 21_000, "Run!")
       + block(3, 29_000, 33_000, boats)
-    reels = `{"frames": 240}, {"frames": 240}, {"frames": 240}, {"frames": 240}`
-    expect report_on(subrip, reels, every_cue) == """
+    expect report_on(subrip, ten_second_reels(4), every_cue) == """
       too brief: caption 1, reel 1, frame 192, has 48 of the 816 frames it needs: - Did you hear that noise outside?
       too brief: caption 1, reel 2, frame 0, has 48 of the 384 frames it needs: - Only the wind.
       too brief: caption 2, reel 2, frame 216, has 24 of the 96 frames it needs: Run!
@@ -392,8 +381,7 @@ test "lengthening stops at a reel change, and its lines come before those of emp
     subrip = block(1, 9375, 9875, "Who is there?")
       + block(2, 10_125, 10_625, "Only me.")
       + block(3, 10_750, 12_000, "Come inside.")
-    reels = `{"frames": 240}, {"frames": 240}, {"frames": 240}`
-    expect report_on(subrip, reels, good_start) == """
+    expect report_on(subrip, ten_second_reels(3), good_start) == """
       too brief: caption 2, reel 2, frame 0, has 16 of the 20 frames it needs: Only me.
       lengthened: caption 1, reel 1, frame 220, from 12 to 20 frames: Who is there?
       lengthened: caption 2, reel 2, frame 0, from 12 to 16 frames: Only me.
@@ -408,8 +396,8 @@ test "a cue is held past a splice, and doesn't come before one" with scenarios {
     subrip = block(1, 1000, 3000, "Light the lamp.")
       + block(2, 10_125, 10_625, "Only me.")
       + block(3, 10_625, 12_000, "Come inside.")
-    reel = `{"frames": 480, "missing": [{"from": 36, "frames": 60}, {"from": 192, "frames": 48}]}`
-    expect report_on(subrip, reel, good_start) == """
+    reels = [reel_json(480, [(36, 60), (192, 48)])]
+    expect report_on(subrip, reels, good_start) == """
       shortened: caption 1: Light the lamp.
       too brief: caption 2, reel 1, frame 132, has 15 of the 20 frames it needs: Only me.
       lengthened: caption 1, reel 1, frame 24, from 12 to 22 frames: Light the lamp.
@@ -447,18 +435,10 @@ test "a part that only slid is saved where it slid to, and isn't reported" with 
 
 test "a joined cue is lengthened, and reported at its new first frame" with scenarios {
   with_tool(() => {
-    write_file(
-      "p.json",
-      `{"title": "T", "caption_fps": 24, "projection_fps": 25, "reels": [{"frames": 240}]}`,
-    )
-    write_file(
-      "c.srt",
-      block(1, 1000, 3200, "Nobody has seen them since the storm.")
-        + block(2, 7990, 8000, "Oh!")
-        + block(3, 8000, 8500, "What?"),
-    )
-
-    expect run_command("--lead 12 c.srt p.json out").stdout == """
+    subrip = block(1, 1000, 3200, "Nobody has seen them since the storm.")
+      + block(2, 7990, 8000, "Oh!")
+      + block(3, 8000, 8500, "What?")
+    expect report_on(subrip, options: "--lead 12", projection_fps: "25") == """
       joined: caption 2+3, reel 1, frame 176: Oh! What?
       lengthened: caption 1, reel 1, frame 21, from 51 to 53 frames: Nobody has seen them since the storm.
       lengthened: caption 2+3, reel 1, frame 176, from 12 to 20 frames: Oh! What?
@@ -513,35 +493,23 @@ test "--gap leaves a reel's last cue alone" with scenarios {
     subrip = block(1, 8333, 9167, "Who is there?")
       + block(2, 9167, 10_000, "Only me.")
       + block(3, 10_000, 10_833, "Come inside.")
-    expect report_on(subrip, `{"frames": 240}, {"frames": 240}`, "--gap 3")
+    expect report_on(subrip, ten_second_reels(2), "--gap 3")
       == "too brief: caption 1, reel 1, frame 200, has 17 of the 20 frames it needs: Who is there?\n"
   })
 }
 
 test "--gap counts the machine's frames, and separates cues that meet at a splice" with scenarios {
   with_tool(() => {
-    write_file(
-      "p.json",
-      """
-        \{"title": "T", "caption_fps": 24, "projection_fps": 25,
-         "reels": [\{"frames": 480, "missing": [\{"from": 45, "frames": 123}]}]}
-        """,
-    )
-    write_file(
-      "c.srt",
-      block(1, 1000, 1875, "Who is there?")
-        + block(2, 4000, 5000, "Light the lamp.")
-        + block(3, 7000, 7875, "Only me.")
-        + block(4, 7875, 9583, "Come inside."),
-    )
-
-    expected_report = """
+    subrip = block(1, 1000, 1875, "Who is there?")
+      + block(2, 4000, 5000, "Light the lamp.")
+      + block(3, 7000, 7875, "Only me.")
+      + block(4, 7875, 9583, "Come inside.")
+    expect report_on(subrip, [reel_json(480, [(45, 123)])], "--gap 2", projection_fps: "25") == """
       missing: caption 2: Light the lamp.
       too brief: caption 1, reel 1, frame 23, has 18 of the 20 frames it needs: Who is there?
       too brief: caption 3, reel 1, frame 43, has 18 of the 20 frames it needs: Only me.
 
       """
-    expect run_command("--gap 2 c.srt p.json out") == CommandResult { stdout: expected_report }
   })
 }
 

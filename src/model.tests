@@ -12,7 +12,7 @@ import ./read_back
 import ./reading
 import ./report
 import ./retiming
-import ./samples { Tokens, block, text_of }
+import ./samples { Tokens, block, print_with, reel_json, text_of }
 import ./schedule { Cue }
 import ./spacing
 
@@ -45,24 +45,22 @@ fn Film.frame_count(self) -> Int { @reels.sum(reel => reel.is_present.size) }
 fn Film.parts_per_frame(self) -> Int { 1000 * @captions.seconds }
 
 fn Film.add_reel(edit self, frames: Int, losses: [LossDraft]) {
-  var is_present = List.filled(frames, true), missing = List<Text>()
+  var is_present = List.filled(frames, true), missing = List<(Int, Int)>()
   for loss in losses {
     from = loss.from % frames
     lost = 1 + loss.extra % (frames - from)
     for frame in from..from + lost { is_present[frame] = false }
-    missing.push("\{\"from\": {from}, \"frames\": {lost}}")
+    missing.push((from, lost))
   }
 
-  json = "\{\"frames\": {frames}, \"missing\": [{missing.join(",")}]}"
+  json = reel_json(frames, missing)
   @reels.push(ModelReel { first_frame: @frame_count(), is_present, json })
 }
 
-fn Film.inspection(self) -> Text {
-  """
-    \{"title": "T", "reels": [{@reels.map(reel => reel.json).join(",")}],
-     "caption_fps": "{@captions.frames}/{@captions.seconds}",
-     "projection_fps": "{@projection.frames}/{@projection.seconds}"}
-    """
+fn Fps.fraction(self) -> Text { "{@frames}/{@seconds}" }
+
+fn Film.print(self) -> Print {
+  print_with(@reels.map(reel => reel.json), @captions.fraction(), @projection.fraction())
 }
 
 fn Film.parts_before(self, reel: ModelReel, ms: Int) -> Int {
@@ -147,7 +145,7 @@ fn expect_screening(film: Film, translation: [ModelCaption], is_narrow: Bool) {
   }
 
   parsed = captions.parse(subrip)
-  print = prints.parse(film.inspection())
+  print = film.print()
   expect report.on_footage(parsed, print).map(finding => finding.line()) == findings
 
   columns = if is_narrow { 10 } else { 42 }
@@ -207,7 +205,7 @@ test "wherever a caption starts and ends, it's missing just if a loss leaves it 
   var film = Film { captions: each(Fps.high, Fps.pal, Fps.ntsc), projection: :silent, reels: [] }
   film.add_reel(3, [LossDraft { from: 1, extra: 0 }])
   film.add_reel(3, [LossDraft { from: 0, extra: 0 }])
-  print = prints.parse(film.inspection())
+  print = film.print()
   film_ms = film.time_of_frame(6, :down)
   for start in 0..film_ms {
     for end in start + 1..=start + film.time_of_frame(3, :up) {
@@ -236,7 +234,7 @@ test "a caption that was timed to frames is judged by whether the print has thos
   var film = Film { captions: caption_fps, projection: :sound, reels: [] }
   for draft in reel_drafts { film.add_reel(1 + draft.extra % 8, draft.losses) }
   film.add_reel(2, [])
-  print = prints.parse(film.inspection())
+  print = film.print()
   is_present = film.reels.flat_map(reel => reel.is_present)
 
   for first in 0..=is_present.size {
@@ -368,7 +366,7 @@ fn expect_lengthening(
     subrip.add(block(1, caption.start, caption.end, caption.text))
   }
 
-  print = prints.parse(film.inspection())
+  print = film.print()
   rounded = retiming.retime(captions.parse(numbered), print, columns)
   cues = with_gaps(rounded.cues, limits.gap)
 

@@ -1,6 +1,7 @@
-fn report_with(reels: Str) -> Text {
-  `{"title": "T", "caption_fps": 25, "projection_fps": "24000/1001", "reels": [` + reels + "]}"
-}
+import ./samples { print_json }
+
+// The reels are written out, since their form is what's tested here.
+fn report_with(reels: Text) -> Text { print_json([reels], "25", "24000/1001") }
 
 test "missing footage is counted from the start of its own reel" {
   print = parse(report_with(`{"frames": 10}, {"frames": 9, "missing": [{"from": 2, "frames": 3}]}`))
@@ -9,6 +10,12 @@ test "missing footage is counted from the start of its own reel" {
   expect print.reels[1].surviving
     == [Span { start: 10_000, end: 12_000 }, Span { start: 15_000, end: 19_000 }]
   expect print.end == 19_000
+}
+
+test "a whole rate may be in quotes, and a reel may list no losses" {
+  plain = report_with(`{"frames": 9}`)
+  expect parse(plain.replace("25", `"25"`)) == parse(plain)
+  expect parse(report_with(`{"frames": 9, "missing": []}`)) == parse(plain)
 }
 
 test "a report that can't be right is refused" {

@@ -1,10 +1,10 @@
+import ./samples { print_with, reel_json }
+
 const subrip = "1\n00:00:01,000 --> 00:00:03,000\nThe boats\nare late.\n"
 
 // Schedules `subrip`, and checks the files against these captions.
 fn check_against(expected: Str) -> List<File> {
-  print = prints.parse(
-    `{"title": "T", "caption_fps": 24, "projection_fps": 24, "reels": [{"frames": 99}]}`
-  )
+  print = print_with([reel_json(99)])
   schedule = retiming.retime(captions.parse(subrip), print, 42)
   checked_files(schedule, captions.parse(expected), print, 42)
 }

@@ -1,5 +1,5 @@
 import ./captions { Milliseconds }
-import ./samples { words_of }
+import ./samples { print_with, reel_json, words_of }
 
 fn lines_for(frames: Int, words: [Word], speed: CharactersPerSecond = 17) -> List<Text> {
   cue = Cue { reel: 1, start: 100, end: 100 + frames, words }
@@ -37,10 +37,7 @@ test "a cue that can't fit the screen is reported, with each of its captions" {
 }
 
 test "a caption is reported if it loses any footage" {
-  print = prints.parse("""
-    \{"title": "T", "caption_fps": 24, "projection_fps": 24,
-     "reels": [\{"frames": 240, "missing": [\{"from": 48, "frames": 48}]}, \{"frames": 240}]}
-    """)
+  print = print_with([reel_json(240, [(48, 48)]), reel_json(240)])
   (start, end, expected): (Milliseconds, Milliseconds, Str) = each(
     (1000, 2000, ""),
     (9000, 11_000, ""),

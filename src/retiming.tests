@@ -1,13 +1,11 @@
 import unicode
 import ./captions { Milliseconds, line_text }
-import ./samples { Tokens, text_of, words_of }
+import ./samples { Tokens, print_with, reel_json, text_of, words_of }
 
 // There are three reels of ten seconds, and the second of them has lost this footage.
-fn print_of(missing: Str = "", projection_fps: Int = 24) -> Print {
-  prints.parse("""
-    \{"title": "T", "caption_fps": 24, "projection_fps": {projection_fps},
-     "reels": [\{"frames": 240}, \{"frames": 240, "missing": [{missing}]}, \{"frames": 240}]}
-    """)
+fn print_of(losses: [(Int, Int)] = [], projection_fps: Int = 24) -> Print {
+  reels = [reel_json(240), reel_json(240, losses), reel_json(240)]
+  print_with(reels, projection_fps: "{projection_fps}")
 }
 
 fn cues_of(print: Print, start: Milliseconds, end: Milliseconds, text: Str) -> List<Text> {
@@ -21,21 +19,21 @@ test "frames count from the start of the reel, at the projector's speed" {
 }
 
 // This is from 12 to 15 seconds into the film.
-const loss = `{"from": 48, "frames": 72}`
+const loss = (48, 72)
 
 test "missing footage moves the later cues of its own reel, and no others" {
-  expect cues_of(print_of(loss), 11_000, 12_000, "Before") == ["2 24..48 Before"]
-  expect cues_of(print_of(loss), 15_000, 16_000, "After") == ["2 48..72 After"]
-  expect cues_of(print_of(loss), 21_000, 22_000, "Next") == ["3 24..48 Next"]
+  expect cues_of(print_of([loss]), 11_000, 12_000, "Before") == ["2 24..48 Before"]
+  expect cues_of(print_of([loss]), 15_000, 16_000, "After") == ["2 48..72 After"]
+  expect cues_of(print_of([loss]), 21_000, 22_000, "Next") == ["3 24..48 Next"]
 }
 
 test "a caption is left out only if missing footage leaves it less than a frame" {
-  expect cues_of(print_of(loss), 12_000, 15_000, "All gone").is_empty()
-  expect cues_of(print_of(loss), 11_000, 16_000, "Both ends") == ["2 24..72 Both ends"]
-  expect cues_of(print_of(loss), 12_000, each(15_001, 15_041), "A sliver").is_empty()
-  expect cues_of(print_of(loss), 12_000, 15_042, "A frame") == ["2 48..49 A frame"]
-  expect cues_of(print_of(loss), 11_979, 15_021, "Two halves") == ["2 47..49 Two halves"]
-  expect cues_of(print_of(loss), 15_000, 15_001, "Just brief") == ["2 48..49 Just brief"]
+  expect cues_of(print_of([loss]), 12_000, 15_000, "All gone").is_empty()
+  expect cues_of(print_of([loss]), 11_000, 16_000, "Both ends") == ["2 24..72 Both ends"]
+  expect cues_of(print_of([loss]), 12_000, each(15_001, 15_041), "A sliver").is_empty()
+  expect cues_of(print_of([loss]), 12_000, 15_042, "A frame") == ["2 48..49 A frame"]
+  expect cues_of(print_of([loss]), 11_979, 15_021, "Two halves") == ["2 47..49 Two halves"]
+  expect cues_of(print_of([loss]), 15_000, 15_001, "Just brief") == ["2 48..49 Just brief"]
 }
 
 test "a caption is divided at a reel change, at a nearby break" {
@@ -66,7 +64,7 @@ test "a caption can cross two reel changes, or a lost reel" {
   text = "Night falls. The boats stay out at sea. Dawn comes."
   expect cues_of(print_of(), 5000, 25_000, text)
     == ["1 120..240 Night falls.", "2 0..240 The boats stay out at sea.", "3 0..120 Dawn comes."]
-  expect cues_of(print_of(`{"from": 0, "frames": 240}`), 9000, 21_000, "Night falls. Dawn comes.")
+  expect cues_of(print_of([(0, 240)]), 9000, 21_000, "Night falls. Dawn comes.")
     == ["1 216..240 Night falls.", "3 0..24 Dawn comes."]
 }
 

@@ -1,5 +1,8 @@
 // Helpers that build inputs for the other tests.
 import ./captions { Word }
+import ./prints { Print }
+
+// ## Captions
 
 fn timestamp(ms: Int) -> Text {
   fields = [ms / 3_600_000, ms / 60_000 % 60, ms / 1000 % 60].map(field => field.zero_pad(2))
@@ -31,3 +34,28 @@ pub table Token | text: Str {
 pub type Tokens = List<Token> where it.size > 0
 
 pub fn text_of(tokens: Tokens) -> Text { tokens.map(token => token.text).join("").trim() }
+
+// ## Prints
+
+// Returns a reel's entry in an inspection report. Each loss is its first frame and its length.
+pub fn reel_json(frames: Int, losses: [(Int, Int)] = []) -> Text {
+  if losses.is_empty() { return "\{\"frames\": {frames}}" }
+  missing = losses.map(((from, lost)) => "\{\"from\": {from}, \"frames\": {lost}}")
+  "\{\"frames\": {frames}, \"missing\": [{missing.join(", ")}]}"
+}
+
+fn rate_json(rate: Str) -> Text {
+  if rate.contains("/") { "\"{rate}\"" } else { rate }
+}
+
+// Returns an inspection report. Unless they're given, both rates are the old writer's.
+pub fn print_json(reels: [Text], caption_fps: Str = "24", projection_fps: Str = "24") -> Text {
+  """
+    \{"title": "T", "reels": [{reels.join(", ")}],
+     "caption_fps": {rate_json(caption_fps)}, "projection_fps": {rate_json(projection_fps)}}
+    """
+}
+
+pub fn print_with(reels: [Text], caption_fps: Str = "24", projection_fps: Str = "24") -> Print {
+  prints.parse(print_json(reels, caption_fps, projection_fps))
+}
