@@ -1,11 +1,4 @@
-import ./samples { print_with, reel_json, words_of }
-
-// Each of these needs 20 frames.
-fn cue(start: Int, end: Int, reel: Size = 0) -> Cue {
-  Cue { reel, start, end, words: words_of("No.") }
-}
-
-fn part_two(start: Int, end: Int) -> Cue { Cue { ..cue(start, end), is_continuation: true } }
+import ./samples { cue, part_two, print_with, reel_json, times_of }
 
 // Returns the cues' new times, on two reels of 100 frames. The second has a splice at 50.5 frames,
 // which is on frame 51.
@@ -16,7 +9,7 @@ fn times_after(cues: [Cue], hold: Allowance = 0, lead: Allowance = 0, gap: Gap =
     expect lengthened.gains[at] == moved.length() - cues[at].length()
   }
 
-  lengthened.schedule.cues.map(moved => "{moved.start}..{moved.end}").join(" ")
+  times_of(lengthened.schedule.cues)
 }
 
 test "a cue is held for what it lacks, up to the limit" {

@@ -1,6 +1,7 @@
 // Helpers that build inputs for the other tests.
 import ./captions { Word }
 import ./prints { Print }
+import ./schedule { Cue }
 
 // ## Captions
 
@@ -59,3 +60,14 @@ pub fn print_json(reels: [Text], caption_fps: Str = "24", projection_fps: Str = 
 pub fn print_with(reels: [Text], caption_fps: Str = "24", projection_fps: Str = "24") -> Print {
   prints.parse(print_json(reels, caption_fps, projection_fps))
 }
+
+// ## Cues
+
+// This takes 20 frames to read.
+pub fn cue(start: Int, end: Int, reel: Size = 0) -> Cue {
+  Cue { reel, start, end, words: words_of("No.") }
+}
+
+pub fn part_two(start: Int, end: Int) -> Cue { Cue { ..cue(start, end), is_continuation: true } }
+
+pub fn times_of(cues: [Cue]) -> Text { cues.map(shown => "{shown.start}..{shown.end}").join(" ") }

@@ -1,14 +1,9 @@
-import ./samples { words_of }
+import ./samples { cue, part_two, times_of }
 import ./schedule { Cue }
-
-fn cue(start: Int, end: Int, reel: Size = 0) -> Cue {
-  Cue { reel, start, end, words: words_of("No.") }
-}
 
 // Returns the cues' new times, on two reels of 100 frames.
 fn times_after(cues: [Cue], gap: Gap) -> Text {
-  spaced = leave_gaps(Schedule.of([100, 100], cues), gap)
-  spaced.cues.map(cue => "{cue.start}..{cue.end}").join(" ")
+  times_of(leave_gaps(Schedule.of([100, 100], cues), gap).cues)
 }
 
 test "a cue ends sooner by just what the gap lacks" {
@@ -20,8 +15,7 @@ test "a cue ends sooner by just what the gap lacks" {
 }
 
 test "the parts of a split have a gap too" {
-  part_two = Cue { ..cue(40, 60), is_continuation: true }
-  expect times_after([cue(10, 40), part_two], 2) == "10..38 40..60"
+  expect times_after([cue(10, 40), part_two(40, 60)], 2) == "10..38 40..60"
 }
 
 test "a reel's last cue is left alone, whatever the next reel has" {
