@@ -8,21 +8,17 @@ from fractions import Fraction
 
 sys.dont_write_bytecode = True
 
-from screenings import HOUR, SENTENCES, cue_files, read_reel, run_command
+from helpers import LONGEST_PRINT, findings_in, longest_captions, reels_in, run_command
 
 
 class Lengthening(unittest.TestCase):
     def test_nothing_drifts_and_the_report_describes_the_saved_cues(self):
-        texts = ["Only me.", SENTENCES[0], "No. " + " ".join(SENTENCES)]
-        starts = range(0, 100 * HOUR - 3517, 3517)
-        captions = [(at, at + 300 + at % 3209, texts[at % 3]) for at in starts]
-        reels = [{"frames": 28_801, "missing": [{"from": 9_001, "frames": 333}]}] * 300
-        plain = run_command("plain", captions, 24, 25, reels)
-        held = run_command("held", captions, 24, 25, reels, options=["--hold", "24", "--lead", "6"])
+        captions = longest_captions(lambda at: 300 + at % 3209)
+        plain = run_command("plain", captions, 24, 25, LONGEST_PRINT)
+        held = run_command("held", captions, 24, 25, LONGEST_PRINT, options=["--hold", "24", "--lead", "6"])
 
         def cues_in(folder):
-            found = sorted(map(read_reel, cue_files(folder).values()), key=lambda reel: reel.number)
-            return [(reel.number, cue) for reel in found for cue in reel.cues]
+            return [(reel.number, cue) for reel in reels_in(folder) for cue in reel.cues]
 
         too_brief, lengthened = [], []
         for (old_reel, old), (reel, new) in zip(cues_in(plain), cues_in(held), strict=True):
@@ -38,10 +34,9 @@ class Lengthening(unittest.TestCase):
             if has > had:
                 lengthened.append(f"{place}, from {had} to {has} frames: {text}")
 
-        report = (held / "report.txt").read_text().splitlines()
         for kind, expected in {"too brief": too_brief, "lengthened": lengthened}.items():
             self.assertGreater(len(expected), 10_000)
-            self.assertTrue([line.split(", ", 1)[1] for line in report if line.startswith(kind)] == expected)
+            self.assertTrue(findings_in(held, kind) == expected)
 
 
 unittest.main()

@@ -1,46 +1,19 @@
 #!/usr/bin/env python3
 """Runs the built command, $PROGRAM, on long films, and checks what it saves."""
 
-import json
 import math
-import os
 import subprocess
 import sys
 import unittest
 from fractions import Fraction
 from pathlib import Path
 
-LEGACY = Path(__file__).resolve().parent.parent / "legacy"
 sys.dont_write_bytecode = True
-sys.path.insert(0, str(LEGACY))
 
-from cue_reader import read_reel
-from cue_writer import write_film
-
-HOUR = 3_600_000
-SENTENCES = ["Nobody has seen the boats since the storm began.", "The radio has been silent all day, and so have we."]
-
-
-def timestamp(ms):
-    return "%02d:%02d:%02d,%03d" % (ms // HOUR, ms // 60_000 % 60, ms // 1000 % 60, ms % 1000)
-
-
-def run_command(name, captions, caption_fps, projection_fps, reels, newline="\n", options=()):
-    """Returns the folder that the command saved."""
-    blocks = (
-        f"{number}\n{timestamp(start)} --> {timestamp(end)}\n{text}\n\n"
-        for number, (start, end, text) in enumerate(captions, 1)
-    )
-    rates = {"caption_fps": str(caption_fps), "projection_fps": str(projection_fps)}
-    Path(f"{name}.srt").write_text("".join(blocks), encoding="utf-8", newline=newline)
-    Path(f"{name}.json").write_text(json.dumps({"title": name, **rates, "reels": reels}))
-    command = [os.environ["PROGRAM"], *options, f"{name}.srt", f"{name}.json", name]
-    subprocess.run(command, check=True, stdout=subprocess.DEVNULL, timeout=120)
-    return Path(name)
-
-
-def cue_files(folder):
-    return {path.name: path.read_bytes() for path in folder.glob("*.cue")}
+from helpers import (
+    HOUR, LEGACY, LONGEST_PRINT, LOSS_LENGTH, LOSS_START, REEL_LENGTH, SENTENCES,
+    cue_files, read_reel, reels_in, report_in, run_command, write_film,
+)
 
 
 class Screenings(unittest.TestCase):
@@ -71,31 +44,27 @@ class Screenings(unittest.TestCase):
         quotation = '" Non merci. "'
         text = " ".join([quotation] * 30_000)
         folder = run_command("quotes", [(0, 99 * HOUR, text)], 24, 24, [{"frames": 28_501}] * 300)
-        reels = sorted(map(read_reel, cue_files(folder).values()), key=lambda reel: reel.number)
-        cues = [" ".join(cue.lines) for reel in reels for cue in reel.cues]
+        cues = [" ".join(cue.lines) for reel in reels_in(folder) for cue in reel.cues]
         self.assertTrue(" ".join(cues) == text)
         self.assertEqual([cue for cue in cues if cue.replace(quotation, "").strip()], [])
 
     def test_every_time_in_the_longest_film_is_the_exact_one_rounded_once(self):
         caption_fps, projection_fps = Fraction(24_000, 1001), Fraction(37, 2)
-        length, loss_start, loss_length = 28_801, 9_001, 333
-        reel = {"frames": length, "missing": [{"from": loss_start, "frames": loss_length}]}
         captions = [(at, at + 3001, " ".join(SENTENCES)) for at in range(0, 100 * HOUR - 3001, 3517)]
-        folder = run_command("marathon", captions, caption_fps, projection_fps, [reel] * 300)
+        folder = run_command("marathon", captions, caption_fps, projection_fps, LONGEST_PRINT)
 
         def exact_frame(ms, index):
-            film = min(max(ms * caption_fps / 1000 - index * length, 0), length)
-            return (film - min(max(film - loss_start, 0), loss_length)) * 24 / projection_fps
+            film = min(max(ms * caption_fps / 1000 - index * REEL_LENGTH, 0), REEL_LENGTH)
+            return (film - min(max(film - LOSS_START, 0), LOSS_LENGTH)) * 24 / projection_fps
 
         def nearest(frame):
             return math.floor(frame + Fraction(1, 2))
 
-        reels = sorted(map(read_reel, cue_files(folder).values()), key=lambda reel: reel.number)
-        cues = ((reel.number - 1, cue) for reel in reels for cue in reel.cues)
-        report = set((folder / "report.txt").read_text().splitlines())
+        cues = ((reel.number - 1, cue) for reel in reels_in(folder) for cue in reel.cues)
+        report = set(report_in(folder))
         for number, (start, end, text) in enumerate(captions, 1):
-            first, last = (ms * caption_fps / 1000 % length for ms in (start, end))
-            lost = min(last, loss_start + loss_length) - max(first, loss_start)
+            first, last = (ms * caption_fps / 1000 % REEL_LENGTH for ms in (start, end))
+            lost = min(last, LOSS_START + LOSS_LENGTH) - max(first, LOSS_START)
             is_missing = first < last and lost >= caption_fps / 1000 and last - first - lost < 1
             self.assertEqual(f"missing: caption {number}: {text}" in report, is_missing)
             if is_missing:
@@ -121,5 +90,4 @@ class Screenings(unittest.TestCase):
         self.assertIsNone(next(cues, None))
 
 
-if __name__ == "__main__":
-    unittest.main()
+unittest.main()

@@ -6,24 +6,17 @@ import unittest
 
 sys.dont_write_bytecode = True
 
-from screenings import HOUR, SENTENCES, cue_files, read_reel, run_command
+from helpers import CAPTION_PERIOD, LONGEST_PRINT, findings_in, longest_captions, reels_in, run_command
 
 GAP = 3
 
 
-def reels_in(folder):
-    return sorted(map(read_reel, cue_files(folder).values()), key=lambda reel: reel.number)
-
-
 class Spacing(unittest.TestCase):
     def test_cues_lose_just_what_their_gaps_lack_and_lengthening_keeps_those(self):
-        texts = ["Only me.", SENTENCES[0], "No. " + " ".join(SENTENCES)]
-        starts = range(0, 100 * HOUR - 3517, 3517)
-        captions = [(at, at + 3517 - at % 601, texts[at % 3]) for at in starts]
-        reels = [{"frames": 28_801, "missing": [{"from": 9_001, "frames": 333}]}] * 300
-        plain = run_command("plain", captions, 24, 25, reels)
+        captions = longest_captions(lambda at: CAPTION_PERIOD - at % 601)
+        plain = run_command("plain", captions, 24, 25, LONGEST_PRINT)
         options = ["--gap", str(GAP), "--hold", "24", "--lead", "6"]
-        spaced = run_command("spaced", captions, 24, 25, reels, options=options)
+        spaced = run_command("spaced", captions, 24, 25, LONGEST_PRINT, options=options)
 
         lengthened, ended_sooner, short_gaps = [], 0, 0
         for old_reel, reel in zip(reels_in(plain), reels_in(spaced), strict=True):
@@ -46,8 +39,7 @@ class Spacing(unittest.TestCase):
 
         self.assertGreater(min(ended_sooner, len(lengthened)), 10_000)
         self.assertGreater(short_gaps, 0)
-        report = (spaced / "report.txt").read_text().splitlines()
-        self.assertTrue([line.split(", ", 1)[1] for line in report if line.startswith("lengthened")] == lengthened)
+        self.assertTrue(findings_in(spaced, "lengthened") == lengthened)
 
 
 unittest.main()
