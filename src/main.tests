@@ -1,4 +1,5 @@
-// These tests run the real main on a simulated machine.
+// These tests run the real main on a simulated machine. The helpers come first, and then the tests,
+// under a heading for each subject.
 import glue
 import server/scenarios {
   CommandResult, check_all_or_nothing, check_concurrent, read_file, run_command, write_file,
@@ -7,9 +8,23 @@ import ./cue_file { CueFile }
 import ./old_reader { OldReader }
 import ./samples { block, print_json, reel_json }
 
+// ## Helpers
+
 const example_captions: [u8] = embed "../example/harbour.srt"
 const example_print: [u8] = embed "../example/print.json"
 
+// These are parts of captions that need two cues.
+const after_no = "We should have asked the harbour master about the tides before it went silent."
+const question = "Nobody has seen them since the storm, have they?"
+const regret = "We should have asked the harbour master about the tides."
+
+// No cue is slow enough for this, so the report lists them all.
+const every_cue = "--reading-speed 1"
+
+// The README suggests these.
+const good_start = "--hold 24 --lead 6"
+
+// The machine starts with the example's captions in c.srt, and its print in p.json.
 fn with_tool(scene: fn()) {
   scenarios.run(
     main,
@@ -19,7 +34,67 @@ fn with_tool(scene: fn()) {
   )
 }
 
+fn ten_second_reels(count: Size) -> List<Text> { List.filled(count, reel_json(240)) }
+
+// Runs the command, and returns the report that it printed and saved.
+fn report_on(
+  subrip: Str,
+  reels: [Text] = ten_second_reels(1),
+  options: Str = "",
+  caption_fps: Str = "24",
+  projection_fps: Str = "24",
+) -> Text {
+  write_file("c.srt", subrip)
+  write_file("p.json", print_json(reels, caption_fps, projection_fps))
+  result = run_command("{options} c.srt p.json out")
+  expect result == CommandResult { stdout: result.stdout }
+  expect read_file("out/report.txt") == result.stdout
+  result.stdout
+}
+
+// Returns the cues that were saved for the first reel, without their checksums.
+fn first_reels_cues() -> List<Text> {
+  file = read_file("out/reel-01.cue") else panic("nothing was saved")
+  file.lines().filter(line => line.starts_with("CUE ")).map(line => copy line.cut_last('*').0)
+}
+
+fn expect_refusal(arguments: Str, exit_code: u8, message: Str) {
+  expect run_command(arguments) == CommandResult { exit_code, stderr: "cuewriter: {message}\n" }
+  expect read_file("out/reel-01.cue") is none
+}
+
 fn cue_file_of(records: Str) -> Text { records.replace("\n", "\r\n") + "\r\n" }
+
+type RefusingReader {}
+
+RefusingReader is OldReader {
+  fn read_reel(self, _contents: [u8]) -> CueFile fails glue.LibraryError {
+    fail glue.LibraryError { message: "bad checksum" }
+  }
+}
+
+// Films are generated from these. Each reel is ten seconds when it's complete.
+table ReelKind   | from: Int | lost: Int | has_footage: Bool {
+  whole          | 0         | 0         | true
+  half_lost      | 0         | 120       | true
+  one_frame_left | 1         | 239       | true
+  all_lost       | 0         | 240       | false
+}
+
+fn ReelKind.json(self) -> Text {
+  if self == :whole { reel_json(240) } else { reel_json(240, [(@from, @lost)]) }
+}
+
+table Placing  | start: Int | end: Int {
+  early        | 0          | 3000
+  in_lost_half | 1000       | 4000
+  to_next_reel | 9000       | 14_000
+}
+
+data ReelDraft { kind: ReelKind, caption: Placing? }
+type ReelDrafts = List<ReelDraft> where 1 <= it.size <= 6
+
+// ## The example and the options
 
 test "the example is retimed, split, divided and reported" with scenarios {
   expected_report = """
@@ -64,56 +139,65 @@ test "the screen's width and the reading speed can be chosen" with scenarios {
   })
 }
 
-test "a caption that's too brief to have a frame of its own is reported" with scenarios {
+test "an allowance has to be a whole number from 0 to 240" with scenarios {
+  option = each("hold", "lead")
   with_tool(() => {
-    subrip = block(1, 980, 1020, "Look.")
-      + block(2, 1020, 4000, "Where?")
-      + block(3, 5000, 9990, "Who did it?")
-      + block(3, 9990, 10_000, "He did.")
-    expect report_on(subrip, ten_second_reels(2)) == """
-      joined: caption 1+2, reel 1, frame 24: Look. Where?
-      joined: caption 3, reel 1, frame 120: Who did it? He did.
-      no cues: reel 2
+    write_file("c.srt", block(1, 1000, 1500, "Only me."))
+    for bad in ["241", "-1", "1.5", "1e1", "0x10", "six", "", "99999999999999999999"] {
+      result = run_command("--{option}={bad} c.srt p.json out")
+      expect result.exit_code == 2 and result.stdout == "" and result.stderr.contains(option)
+      expect read_file("out/report.txt") is none
+    }
 
-      """
+    expect run_command("--{option} 240 c.srt p.json most").stdout.contains("lengthened: ")
+    expect run_command("--{option} 0 c.srt p.json least") == run_command("c.srt p.json out")
   })
 }
 
-test "a caption whose frames are all missing is left out, though its times were rounded"
+test "a gap has to be a whole number from 0 to 24" with scenarios {
+  with_tool(() => {
+    write_file("c.srt", block(1, 1000, 2000, "Only me.") + block(2, 2000, 3000, "Come inside."))
+    for bad in ["25", "-1", "1.5", "1e1", "0x10", "two", "", "99999999999999999999"] {
+      result = run_command("--gap={bad} c.srt p.json out")
+      expect result.exit_code == 2 and result.stdout == "" and result.stderr.contains("gap")
+      expect read_file("out/report.txt") is none
+    }
+
+    expect run_command("--gap 24 c.srt p.json most").stdout.contains("has 6 of the 20 frames")
+    expect run_command("--gap 0 c.srt p.json least") == run_command("c.srt p.json out")
+    expect read_file("least/reel-01.cue") == read_file("out/reel-01.cue")
+  })
+}
+
+// ## Bad input
+
+test "bad input is refused, and nothing is saved" with scenarios {
+  with_tool(() => {
+    expect_refusal("x p.json out", 2, "x: no such file or folder")
+    expect_refusal("p.json c.srt out", 2, "p.json: line 1: expected a caption's number")
+
+    write_file("late.srt", "8\n02:00:00,000 --> 02:00:01,000\nEnd")
+    expect_refusal("late.srt p.json out", 2, "caption 8 starts after the last reel ends")
+
+    write_file("p.json", example_print.replace("1500,", "14990,"))
+    expect_refusal("c.srt p.json out", 2, `p.json: "reels[0]": has missing footage past its end`)
+  })
+}
+
+test "a code that lacks its last character is refused, and doesn't take words with it"
     with scenarios {
   with_tool(() => {
-    // Frame 200 begins at 8,333.3 ms.
-    subrip = block(1, 1000, 8333, "Who did it?") + block(2, 8333, 10_000, "He did.")
-    expect report_on(subrip, [reel_json(240, [(200, 40)]), reel_json(240)])
-      == "missing: caption 2: He did.\nno cues: reel 2\n"
-    expect read_file("out/reel-01.cue") is some(file)
-      and file.contains("CUE 000024 000199 Who did it?*")
+    problem = "a formatting code lacks its > or }"
+    font = `<font color="red"Do not open the door.</font>`
+    write_file("c.srt", block(1, 1000, 4000, "Who is there?") + block(2, 5000, 9000, font))
+    expect_refusal("c.srt p.json out", 2, "c.srt: line 7: {problem}")
+
+    write_file("c.srt", block(1, 1000, 9000, "Wait.\n" + `{\an8)Do not open {\i1}that{\i0} door.`))
+    expect_refusal("c.srt p.json out", 2, "c.srt: line 4: {problem}")
   })
 }
 
-// Runs the command, and returns the report that it printed and saved.
-fn report_on(
-  subrip: Str,
-  reels: [Text] = ten_second_reels(1),
-  options: Str = "",
-  caption_fps: Str = "24",
-  projection_fps: Str = "24",
-) -> Text {
-  write_file("c.srt", subrip)
-  write_file("p.json", print_json(reels, caption_fps, projection_fps))
-  result = run_command("{options} c.srt p.json out")
-  expect result == CommandResult { stdout: result.stdout }
-  expect read_file("out/report.txt") == result.stdout
-  result.stdout
-}
-
-fn ten_second_reels(count: Size) -> List<Text> { List.filled(count, reel_json(240)) }
-
-// Returns the cues that were saved for the first reel, without their checksums.
-fn first_reels_cues() -> List<Text> {
-  file = read_file("out/reel-01.cue") else panic("nothing was saved")
-  file.lines().filter(line => line.starts_with("CUE ")).map(line => copy line.cut_last('*').0)
-}
+// ## Formatting codes
 
 test "formatting codes aren't projected, and don't hide a speaker's dash" with scenarios {
   with_tool(() => {
@@ -135,9 +219,6 @@ test "a caption with nothing but codes is skipped, and what only resembles one i
   })
 }
 
-// No cue is slow enough for this, so the report lists them all.
-const every_cue = "--reading-speed 1"
-
 test "a bracket after a code is text, and so is a code that's never closed" with scenarios {
   with_tool(() => {
     unclosed = `{\i1 {no <font a <b`
@@ -147,70 +228,17 @@ test "a bracket after a code is text, and so is a code that's never closed" with
   })
 }
 
-test "the report ends with each reel that has footage and no cue" with scenarios {
+// ## Missing footage and joined cues
+
+test "a caption whose frames are all missing is left out, though its times were rounded"
+    with scenarios {
   with_tool(() => {
-    (whole, lost) = (reel_json(240), reel_json(240, [(0, 240)]))
-    expect report_on(block(1, 1000, 1500, "Only me."), [whole, whole, lost, whole]) == """
-      too brief: caption 1, reel 1, frame 24, has 12 of the 20 frames it needs: Only me.
-      no cues: reel 2
-      no cues: reel 4
-
-      """
-    expect read_file("out/reel-04.cue") is not none
-  })
-}
-
-// Each reel is ten seconds when it's complete.
-table ReelKind   | from: Int | lost: Int | has_footage: Bool {
-  whole          | 0         | 0         | true
-  half_lost      | 0         | 120       | true
-  one_frame_left | 1         | 239       | true
-  all_lost       | 0         | 240       | false
-}
-
-fn ReelKind.json(self) -> Text {
-  if self == :whole { reel_json(240) } else { reel_json(240, [(@from, @lost)]) }
-}
-
-table Placing  | start: Int | end: Int {
-  early        | 0          | 3000
-  in_lost_half | 1000       | 4000
-  to_next_reel | 9000       | 14_000
-}
-
-data ReelDraft { kind: ReelKind, caption: Placing? }
-type ReelDrafts = List<ReelDraft> where 1 <= it.size <= 6
-
-test "the reels in the report are just those that have footage, and whose files have no cue" (
-  drafts: ReelDrafts,
-) with scenarios {
-  var subrip = "", free_from = 0
-  for index, draft in drafts {
-    placing = draft.caption else continue
-    start = max(10_000 * index + placing.start, free_from)
-    free_from = start + placing.end - placing.start
-    subrip.add(block(index, start, free_from, "Hello."))
-  }
-
-  reels = drafts.map(draft => draft.kind.json())
-  with_tool(() => {
-    lines = report_on(subrip, reels).lines().map(line => copy line)
-    var expected = lines.filter(line => not line.starts_with("no cues"))
-    for index, draft in drafts {
-      file = read_file("out/reel-0{index + 1}.cue") else panic("a reel has no file")
-      if draft.kind.has_footage and not file.contains("\nCUE ") {
-        expected.push("no cues: reel {index + 1}")
-      }
-    }
-
-    expect lines == expected
-  })
-}
-
-test "an empty captions file is saved, with every reel in the report" with scenarios {
-  with_tool(() => {
-    expect report_on("", ten_second_reels(2)) == "no cues: reel 1\nno cues: reel 2\n"
-    expect first_reels_cues().is_empty()
+    // Frame 200 begins at 8,333.3 ms.
+    subrip = block(1, 1000, 8333, "Who did it?") + block(2, 8333, 10_000, "He did.")
+    expect report_on(subrip, [reel_json(240, [(200, 40)]), reel_json(240)])
+      == "missing: caption 2: He did.\nno cues: reel 2\n"
+    expect read_file("out/reel-01.cue") is some(file)
+      and file.contains("CUE 000024 000199 Who did it?*")
   })
 }
 
@@ -241,7 +269,22 @@ test "a caption is shown if it keeps one frame, or is briefer and has lost nothi
   })
 }
 
-const after_no = "We should have asked the harbour master about the tides before it went silent."
+test "a caption that's too brief to have a frame of its own is reported" with scenarios {
+  with_tool(() => {
+    subrip = block(1, 980, 1020, "Look.")
+      + block(2, 1020, 4000, "Where?")
+      + block(3, 5000, 9990, "Who did it?")
+      + block(3, 9990, 10_000, "He did.")
+    expect report_on(subrip, ten_second_reels(2)) == """
+      joined: caption 1+2, reel 1, frame 24: Look. Where?
+      joined: caption 3, reel 1, frame 120: Who did it? He did.
+      no cues: reel 2
+
+      """
+  })
+}
+
+// ## Breaks
 
 test "a break moves so that a short sentence isn't a flash" with scenarios {
   with_tool(() => {
@@ -267,17 +310,6 @@ test "speech that's cut off doesn't run into the reply" with scenarios {
     expect report_on(block(1, 1000, 9000, "{cut_off}\n{reply}"), options: every_cue) == """
       too brief: caption 1, reel 1, frame 24, has 78 of the 888 frames it needs: {cut_off}
       too brief: caption 1, reel 1, frame 102, has 114 of the 1320 frames it needs: {reply}
-
-      """
-  })
-}
-
-test "the dash of speech that's cut off stays on its reel" with scenarios {
-  with_tool(() => {
-    subrip = block(1, 1000, 9000, "Wait, I only wanted to –\nNobody asked you anything.")
-    expect report_on(subrip, [reel_json(120), reel_json(240)], every_cue) == """
-      too brief: caption 1, reel 1, frame 24, has 96 of the 576 frames it needs: Wait, I only wanted to –
-      too brief: caption 1, reel 2, frame 0, has 96 of the 624 frames it needs: Nobody asked you anything.
 
       """
   })
@@ -321,6 +353,19 @@ test "Armenian, Amharic and Urdu captions are split between their sentences" wit
   })
 }
 
+// ## Reel changes
+
+test "the dash of speech that's cut off stays on its reel" with scenarios {
+  with_tool(() => {
+    subrip = block(1, 1000, 9000, "Wait, I only wanted to –\nNobody asked you anything.")
+    expect report_on(subrip, [reel_json(120), reel_json(240)], every_cue) == """
+      too brief: caption 1, reel 1, frame 24, has 96 of the 576 frames it needs: Wait, I only wanted to –
+      too brief: caption 1, reel 2, frame 0, has 96 of the 624 frames it needs: Nobody asked you anything.
+
+      """
+  })
+}
+
 test "a reel change goes to a nearby speaker or a caption's end, but not to a distant one"
     with scenarios {
   with_tool(() => {
@@ -338,6 +383,75 @@ test "a reel change goes to a nearby speaker or a caption's end, but not to a di
       """
   })
 }
+
+// ## Gaps
+
+test "--gap ends a cue sooner by just enough, and has no report line of its own" with scenarios {
+  with_tool(() => {
+    subrip = block(1, 1000, 1833, "Who is there?")
+      + block(2, 1833, 2667, "Only me.")
+      + block(3, 2708, 3542, "Come inside.")
+      + block(4, 3625, 4458, "Thank you.")
+    expect report_on(subrip, options: "--gap 2") == """
+      too brief: caption 1, reel 1, frame 24, has 18 of the 20 frames it needs: Who is there?
+      too brief: caption 2, reel 1, frame 44, has 19 of the 20 frames it needs: Only me.
+
+      """
+    expect first_reels_cues() == [
+      "CUE 000024 000041 Who is there?",
+      "CUE 000044 000062 Only me.",
+      "CUE 000065 000084 Come inside.",
+      "CUE 000087 000106 Thank you.",
+    ]
+  })
+}
+
+test "--gap separates the parts of a split" with scenarios {
+  with_tool(() => {
+    expect report_on(block(1, 1000, 5500, "{question} {regret}"), options: "--gap 2") == """
+      too brief: caption 1, reel 1, frame 24, has 48 of the 68 frames it needs: {question}
+      too brief: caption 1, reel 1, frame 74, has 58 of the 80 frames it needs: {regret}
+
+      """
+  })
+}
+
+test "--gap leaves a reel's last cue alone" with scenarios {
+  with_tool(() => {
+    subrip = block(1, 8333, 9167, "Who is there?")
+      + block(2, 9167, 10_000, "Only me.")
+      + block(3, 10_000, 10_833, "Come inside.")
+    expect report_on(subrip, ten_second_reels(2), "--gap 3")
+      == "too brief: caption 1, reel 1, frame 200, has 17 of the 20 frames it needs: Who is there?\n"
+  })
+}
+
+test "--gap counts the machine's frames, and separates cues that meet at a splice" with scenarios {
+  with_tool(() => {
+    subrip = block(1, 1000, 1875, "Who is there?")
+      + block(2, 4000, 5000, "Light the lamp.")
+      + block(3, 7000, 7875, "Only me.")
+      + block(4, 7875, 9583, "Come inside.")
+    expect report_on(subrip, [reel_json(480, [(45, 123)])], "--gap 2", projection_fps: "25") == """
+      missing: caption 2: Light the lamp.
+      too brief: caption 1, reel 1, frame 23, has 18 of the 20 frames it needs: Who is there?
+      too brief: caption 3, reel 1, frame 43, has 18 of the 20 frames it needs: Only me.
+
+      """
+  })
+}
+
+test "a cue with no room for a gap keeps a frame and its words, and is reported as too brief"
+    with scenarios {
+  with_tool(() => {
+    subrip = block(1, 1000, 1083, "Oh!") + block(2, 1083, 3000, "Come inside.")
+    expect report_on(subrip, options: "--gap 2")
+      == "too brief: caption 1, reel 1, frame 24, has 1 of the 20 frames it needs: Oh!\n"
+    expect first_reels_cues() == ["CUE 000024 000024 Oh!", "CUE 000026 000071 Come inside."]
+  })
+}
+
+// ## Lengthening
 
 test "--hold lengthens too-brief cues, and the report describes them as they're saved"
     with scenarios {
@@ -358,8 +472,6 @@ test "--hold lengthens too-brief cues, and the report describes them as they're 
     ]
   })
 }
-
-const good_start = "--hold 24 --lead 6"
 
 test "--lead has only the frames that the cue before didn't hold" with scenarios {
   with_tool(() => {
@@ -455,73 +567,7 @@ test "two captions with the same number aren't a group" with scenarios {
   })
 }
 
-test "--gap ends a cue sooner by just enough, and has no report line of its own" with scenarios {
-  with_tool(() => {
-    subrip = block(1, 1000, 1833, "Who is there?")
-      + block(2, 1833, 2667, "Only me.")
-      + block(3, 2708, 3542, "Come inside.")
-      + block(4, 3625, 4458, "Thank you.")
-    expect report_on(subrip, options: "--gap 2") == """
-      too brief: caption 1, reel 1, frame 24, has 18 of the 20 frames it needs: Who is there?
-      too brief: caption 2, reel 1, frame 44, has 19 of the 20 frames it needs: Only me.
-
-      """
-    expect first_reels_cues() == [
-      "CUE 000024 000041 Who is there?",
-      "CUE 000044 000062 Only me.",
-      "CUE 000065 000084 Come inside.",
-      "CUE 000087 000106 Thank you.",
-    ]
-  })
-}
-
-const question = "Nobody has seen them since the storm, have they?"
-const regret = "We should have asked the harbour master about the tides."
-
-test "--gap separates the parts of a split" with scenarios {
-  with_tool(() => {
-    expect report_on(block(1, 1000, 5500, "{question} {regret}"), options: "--gap 2") == """
-      too brief: caption 1, reel 1, frame 24, has 48 of the 68 frames it needs: {question}
-      too brief: caption 1, reel 1, frame 74, has 58 of the 80 frames it needs: {regret}
-
-      """
-  })
-}
-
-test "--gap leaves a reel's last cue alone" with scenarios {
-  with_tool(() => {
-    subrip = block(1, 8333, 9167, "Who is there?")
-      + block(2, 9167, 10_000, "Only me.")
-      + block(3, 10_000, 10_833, "Come inside.")
-    expect report_on(subrip, ten_second_reels(2), "--gap 3")
-      == "too brief: caption 1, reel 1, frame 200, has 17 of the 20 frames it needs: Who is there?\n"
-  })
-}
-
-test "--gap counts the machine's frames, and separates cues that meet at a splice" with scenarios {
-  with_tool(() => {
-    subrip = block(1, 1000, 1875, "Who is there?")
-      + block(2, 4000, 5000, "Light the lamp.")
-      + block(3, 7000, 7875, "Only me.")
-      + block(4, 7875, 9583, "Come inside.")
-    expect report_on(subrip, [reel_json(480, [(45, 123)])], "--gap 2", projection_fps: "25") == """
-      missing: caption 2: Light the lamp.
-      too brief: caption 1, reel 1, frame 23, has 18 of the 20 frames it needs: Who is there?
-      too brief: caption 3, reel 1, frame 43, has 18 of the 20 frames it needs: Only me.
-
-      """
-  })
-}
-
-test "a cue with no room for a gap keeps a frame and its words, and is reported as too brief"
-    with scenarios {
-  with_tool(() => {
-    subrip = block(1, 1000, 1083, "Oh!") + block(2, 1083, 3000, "Come inside.")
-    expect report_on(subrip, options: "--gap 2")
-      == "too brief: caption 1, reel 1, frame 24, has 1 of the 20 frames it needs: Oh!\n"
-    expect first_reels_cues() == ["CUE 000024 000024 Oh!", "CUE 000026 000071 Come inside."]
-  })
-}
+// ## Gaps and lengthening together
 
 test "a gap that had no room stays short, though --lead gives its cue frames" with scenarios {
   with_tool(() => {
@@ -574,6 +620,54 @@ test "the parts of a split keep their gap as they grow" with scenarios {
   })
 }
 
+// ## The report
+
+test "the report ends with each reel that has footage and no cue" with scenarios {
+  with_tool(() => {
+    (whole, lost) = (reel_json(240), reel_json(240, [(0, 240)]))
+    expect report_on(block(1, 1000, 1500, "Only me."), [whole, whole, lost, whole]) == """
+      too brief: caption 1, reel 1, frame 24, has 12 of the 20 frames it needs: Only me.
+      no cues: reel 2
+      no cues: reel 4
+
+      """
+    expect read_file("out/reel-04.cue") is not none
+  })
+}
+
+test "the reels in the report are just those that have footage, and whose files have no cue" (
+  drafts: ReelDrafts,
+) with scenarios {
+  var subrip = "", free_from = 0
+  for index, draft in drafts {
+    placing = draft.caption else continue
+    start = max(10_000 * index + placing.start, free_from)
+    free_from = start + placing.end - placing.start
+    subrip.add(block(index, start, free_from, "Hello."))
+  }
+
+  reels = drafts.map(draft => draft.kind.json())
+  with_tool(() => {
+    lines = report_on(subrip, reels).lines().map(line => copy line)
+    var expected = lines.filter(line => not line.starts_with("no cues"))
+    for index, draft in drafts {
+      file = read_file("out/reel-0{index + 1}.cue") else panic("a reel has no file")
+      if draft.kind.has_footage and not file.contains("\nCUE ") {
+        expected.push("no cues: reel {index + 1}")
+      }
+    }
+
+    expect lines == expected
+  })
+}
+
+test "an empty captions file is saved, with every reel in the report" with scenarios {
+  with_tool(() => {
+    expect report_on("", ten_second_reels(2)) == "no cues: reel 1\nno cues: reel 2\n"
+    expect first_reels_cues().is_empty()
+  })
+}
+
 test "a caption can't send commands to the terminal through the report" with scenarios {
   with_tool(() => {
     write_file("c.srt", "3\n00:01:01,000 --> 00:01:03,000\n\u{9b}2J")
@@ -584,66 +678,7 @@ test "a caption can't send commands to the terminal through the report" with sce
   })
 }
 
-fn expect_refusal(arguments: Str, exit_code: u8, message: Str) {
-  expect run_command(arguments) == CommandResult { exit_code, stderr: "cuewriter: {message}\n" }
-  expect read_file("out/reel-01.cue") is none
-}
-
-test "bad input is refused, and nothing is saved" with scenarios {
-  with_tool(() => {
-    expect_refusal("x p.json out", 2, "x: no such file or folder")
-    expect_refusal("p.json c.srt out", 2, "p.json: line 1: expected a caption's number")
-
-    write_file("late.srt", "8\n02:00:00,000 --> 02:00:01,000\nEnd")
-    expect_refusal("late.srt p.json out", 2, "caption 8 starts after the last reel ends")
-
-    write_file("p.json", example_print.replace("1500,", "14990,"))
-    expect_refusal("c.srt p.json out", 2, `p.json: "reels[0]": has missing footage past its end`)
-  })
-}
-
-test "a code that lacks its last character is refused, and doesn't take words with it"
-    with scenarios {
-  with_tool(() => {
-    problem = "a formatting code lacks its > or }"
-    font = `<font color="red"Do not open the door.</font>`
-    write_file("c.srt", block(1, 1000, 4000, "Who is there?") + block(2, 5000, 9000, font))
-    expect_refusal("c.srt p.json out", 2, "c.srt: line 7: {problem}")
-
-    write_file("c.srt", block(1, 1000, 9000, "Wait.\n" + `{\an8)Do not open {\i1}that{\i0} door.`))
-    expect_refusal("c.srt p.json out", 2, "c.srt: line 4: {problem}")
-  })
-}
-
-test "an allowance has to be a whole number from 0 to 240" with scenarios {
-  option = each("hold", "lead")
-  with_tool(() => {
-    write_file("c.srt", block(1, 1000, 1500, "Only me."))
-    for bad in ["241", "-1", "1.5", "1e1", "0x10", "six", "", "99999999999999999999"] {
-      result = run_command("--{option}={bad} c.srt p.json out")
-      expect result.exit_code == 2 and result.stdout == "" and result.stderr.contains(option)
-      expect read_file("out/report.txt") is none
-    }
-
-    expect run_command("--{option} 240 c.srt p.json most").stdout.contains("lengthened: ")
-    expect run_command("--{option} 0 c.srt p.json least") == run_command("c.srt p.json out")
-  })
-}
-
-test "a gap has to be a whole number from 0 to 24" with scenarios {
-  with_tool(() => {
-    write_file("c.srt", block(1, 1000, 2000, "Only me.") + block(2, 2000, 3000, "Come inside."))
-    for bad in ["25", "-1", "1.5", "1e1", "0x10", "two", "", "99999999999999999999"] {
-      result = run_command("--gap={bad} c.srt p.json out")
-      expect result.exit_code == 2 and result.stdout == "" and result.stderr.contains("gap")
-      expect read_file("out/report.txt") is none
-    }
-
-    expect run_command("--gap 24 c.srt p.json most").stdout.contains("has 6 of the 20 frames")
-    expect run_command("--gap 0 c.srt p.json least") == run_command("c.srt p.json out")
-    expect read_file("least/reel-01.cue") == read_file("out/reel-01.cue")
-  })
-}
+// ## Saving
 
 test "a folder with files in it is left alone" with scenarios {
   with_tool(() => {
@@ -651,14 +686,6 @@ test "a folder with files in it is left alone" with scenarios {
     expect_refusal("c.srt p.json out", 3, "can't create out: it already exists")
     expect read_file("out/reel-02.cue") == "earlier"
   })
-}
-
-type RefusingReader {}
-
-RefusingReader is OldReader {
-  fn read_reel(self, _contents: [u8]) -> CueFile fails glue.LibraryError {
-    fail glue.LibraryError { message: "bad checksum" }
-  }
 }
 
 test "nothing is saved if the old reader refuses a file"
