@@ -139,32 +139,25 @@ test "the screen's width and the reading speed can be chosen" with scenarios {
   })
 }
 
-test "an allowance has to be a whole number from 0 to 240" with scenarios {
-  option = each("hold", "lead")
+test "--gap, --hold and --lead each take a whole number from 0 to its limit" with scenarios {
+  touching = block(1, 1000, 2000, "Only me.") + block(2, 2000, 3000, "Come inside.")
+  brief = block(1, 1000, 1500, "Only me.")
+  (option, limit, subrip, effect): (Str, Int, Str, Str) = each(
+    ("gap", 24, touching, "has 6 of the 20 frames"),
+    ("hold", 240, brief, "lengthened: "),
+    ("lead", 240, brief, "lengthened: "),
+  )
+
   with_tool(() => {
-    write_file("c.srt", block(1, 1000, 1500, "Only me."))
-    for bad in ["241", "-1", "1.5", "1e1", "0x10", "six", "", "99999999999999999999"] {
+    write_file("c.srt", subrip)
+    for bad in ["{limit + 1}", "-1", "1.5", "1e1", "0x10", "two", "six", "", "9".repeat(20)] {
       result = run_command("--{option}={bad} c.srt p.json out")
       expect result.exit_code == 2 and result.stdout == "" and result.stderr.contains(option)
       expect read_file("out/report.txt") is none
     }
 
-    expect run_command("--{option} 240 c.srt p.json most").stdout.contains("lengthened: ")
+    expect run_command("--{option} {limit} c.srt p.json most").stdout.contains(effect)
     expect run_command("--{option} 0 c.srt p.json least") == run_command("c.srt p.json out")
-  })
-}
-
-test "a gap has to be a whole number from 0 to 24" with scenarios {
-  with_tool(() => {
-    write_file("c.srt", block(1, 1000, 2000, "Only me.") + block(2, 2000, 3000, "Come inside."))
-    for bad in ["25", "-1", "1.5", "1e1", "0x10", "two", "", "99999999999999999999"] {
-      result = run_command("--gap={bad} c.srt p.json out")
-      expect result.exit_code == 2 and result.stdout == "" and result.stderr.contains("gap")
-      expect read_file("out/report.txt") is none
-    }
-
-    expect run_command("--gap 24 c.srt p.json most").stdout.contains("has 6 of the 20 frames")
-    expect run_command("--gap 0 c.srt p.json least") == run_command("c.srt p.json out")
     expect read_file("least/reel-01.cue") == read_file("out/reel-01.cue")
   })
 }
