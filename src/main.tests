@@ -162,6 +162,31 @@ test "--gap, --hold and --lead each take a whole number from 0 to its limit" wit
   })
 }
 
+// ## Rates
+
+test "times follow both rates, and the footage that's missing from their reel" with scenarios {
+  with_tool(() => {
+    subrip = block(1, 10_010, 12_012, "Only me.") + block(2, 25_025, 27_027, "Come inside.")
+    reels = [reel_json(480), reel_json(480, [(24, 48)])]
+    expect report_on(subrip, reels, every_cue, "24000/1001", "18") == """
+      too brief: caption 1, reel 1, frame 320, has 64 of the 192 frames it needs: Only me.
+      too brief: caption 2, reel 2, frame 96, has 64 of the 288 frames it needs: Come inside.
+
+      """
+  })
+}
+
+test "a slow projector doesn't widen an overlap that lay within a frame" with scenarios {
+  with_tool(() => {
+    subrip = block(1, 1000, 2020, "Yes.") + block(2, 1980, 3000, "No.")
+    expect report_on(subrip, options: every_cue, projection_fps: "12") == """
+      too brief: caption 1, reel 1, frame 48, has 47 of the 96 frames it needs: Yes.
+      too brief: caption 2, reel 1, frame 95, has 49 of the 72 frames it needs: No.
+
+      """
+  })
+}
+
 // ## Bad input
 
 test "bad input is refused, and nothing is saved" with scenarios {
@@ -173,6 +198,22 @@ test "bad input is refused, and nothing is saved" with scenarios {
     expect_refusal("late.srt p.json out", 2, "caption 8 starts after the last reel ends")
 
     write_file("p.json", example_print.replace("1500,", "14990,"))
+    expect_refusal("c.srt p.json out", 2, `p.json: "reels[0]": has missing footage past its end`)
+  })
+}
+
+test "an overlap is refused, and so is a caption or a loss just past the end" with scenarios {
+  with_tool(() => {
+    write_file("p.json", print_json([reel_json(240)]))
+    write_file("c.srt", block(1, 1000, 2000, "Yes.") + block(2, 1900, 3000, "No."))
+    problem = "the caption starts before the one above it has ended"
+    expect_refusal("c.srt p.json out", 2, "c.srt: line 6: {problem}")
+
+    write_file("c.srt", block(1, 1000, 3000, "Only me.") + block(2, 10_000, 12_000, "Too late."))
+    expect_refusal("c.srt p.json out", 2, "caption 2 starts after the last reel ends")
+
+    write_file("c.srt", block(1, 1000, 3000, "Only me."))
+    write_file("p.json", print_json([reel_json(240, [(200, 41)])]))
     expect_refusal("c.srt p.json out", 2, `p.json: "reels[0]": has missing footage past its end`)
   })
 }
@@ -346,7 +387,36 @@ test "Armenian, Amharic and Urdu captions are split between their sentences" wit
   })
 }
 
+test "a narrow screen wraps a line, and a word that's too wide is saved and reported"
+    with scenarios {
+  with_tool(() => {
+    subrip = block(1, 1000, 4000, "Donaudampfschiff") + block(2, 5000, 8000, "Come inside now.")
+    expect report_on(subrip, options: "--columns 12")
+      == "too large: caption 1, reel 1, frame 24: Donaudampfschiff\n"
+    expect first_reels_cues()
+      == ["CUE 000024 000095 Donaudampfschiff", "CUE 000120 000191 Come|inside now."]
+  })
+}
+
 // ## Reel changes
+
+test "a reel change leaves a French question its mark, and a title its name" with scenarios {
+  with_tool(() => {
+    subrip = block(
+      1,
+      1000,
+      9000,
+      "Tu viens avec nous ce soir ? Je ne sais pas encore si je pourrai.",
+    ) + block(2, 14_000, 18_000, "Ask Dr. Aalto. He knows the tides.")
+    expect report_on(subrip, [reel_json(120), reel_json(240), reel_json(240)], every_cue) == """
+      too brief: caption 1, reel 1, frame 24, has 96 of the 672 frames it needs: Tu viens avec nous ce soir ?
+      too brief: caption 1, reel 2, frame 0, has 96 of the 864 frames it needs: Je ne sais pas encore si je pourrai.
+      too brief: caption 2, reel 2, frame 216, has 24 of the 336 frames it needs: Ask Dr. Aalto.
+      too brief: caption 2, reel 3, frame 0, has 72 of the 456 frames it needs: He knows the tides.
+
+      """
+  })
+}
 
 test "the dash of speech that's cut off stays on its reel" with scenarios {
   with_tool(() => {
@@ -678,6 +748,17 @@ test "a folder with files in it is left alone" with scenarios {
     write_file("out/reel-02.cue", "earlier")
     expect_refusal("c.srt p.json out", 3, "can't create out: it already exists")
     expect read_file("out/reel-02.cue") == "earlier"
+  })
+}
+
+test "an earlier run's reel is never replaced" with scenarios {
+  with_tool(() => {
+    write_file("c.srt", block(1, 1000, 3000, "Only me."))
+    write_file("p.json", print_json([reel_json(240)]))
+    write_file("out/reel-01.cue", "earlier\n")
+    expect run_command("c.srt p.json out")
+      == CommandResult { exit_code: 3, stderr: "cuewriter: can't create out: it already exists\n" }
+    expect read_file("out/reel-01.cue") == "earlier\n" and read_file("out/report.txt") is none
   })
 }
 
