@@ -45,7 +45,8 @@ fn wrap(measured: Measured, start: Int, end: Int, columns: Columns) -> Screenful
 
   var best: Screenful? = none
   for middle in start + 1..end {
-    if not fits_line(measured, start, middle, columns) { continue }
+    // If the first line doesn't fit, no longer one will.
+    if not fits_line(measured, start, middle, columns) { break }
     if not fits_line(measured, middle, end, columns) { continue }
     if not can_break_at(measured, middle, columns) { continue }
     unevenness = (measured.width(start, middle) - measured.width(middle, end)).abs()
