@@ -1,38 +1,21 @@
 # Festival Subtitle Cue Writer
 
-`cuewriter` retimes a translator's captions for the print that will be projected, and writes a cue file for each reel. It adjusts for projection speed and missing footage, divides captions at reel changes, splits long ones at sensible breaks, and lists those that are too brief to read. It can also leave a blink of empty screen between cues, and give those that are too brief the empty screen around them.
+A film festival projects translations beneath the picture, from a subtitle machine that counts 24 frames a second from the start of each reel. The translator times the captions to a complete copy of the film, but the print that arrives may have lost footage, or be projected at another speed.
 
-It replaces legacy/cue_writer.py, which describes the cue file. It calls the old reader, legacy/cue_reader.py, to check every file before saving it.
+`cuewriter` retimes the captions for that print, and writes a cue file for each reel. A cue is one screenful of text, with the frames on which it's shown. The command divides captions at reel changes, splits long ones at sensible breaks, and reports what the translator should look at, such as cues that are too brief to read.
 
-## Running it
-Building needs Python 3.11 or later and a C compiler. Keep the folder out/cuewriter.foreign beside the command.
+It replaces the old writer, legacy/cue_writer.py, whose opening comment describes the cue file. It has the old reader, legacy/cue_reader.py, check every file before saving it.
 
-    $ stet build -o out/cuewriter
-    $ out/cuewriter example/harbour.srt example/print.json out/harbour
-    missing: caption 3: Light the lamp.
-    shortened: caption 4: - Did you hear that? - Only the wind.
-    too brief: caption 4, reel 1, frame 1800, has 30 of the 53 frames it needs: - Did you hear that? - Only the wind.
+## The two inputs
+**The captions** are a SubRip (.srt) file in UTF-8, such as example/harbour.srt, which starts like this:
 
-That creates out/harbour, with reel-01.cue, reel-02.cue and the report in report.txt. The folder has to be new, or an empty one, which is replaced. It can't be a link or `.`, and the folder above it has to exist. `--columns` sets the widest line (42), and `--reading-speed` the characters that can be read in a second (17).
+    1
+    00:00:04,000 --> 00:00:06,500
+    The boats are late.
 
-`--gap N` leaves at least N of the machine's frames empty between a cue and the next on its reel, so that the audience sees the words change. It's a whole number from 0 to 24, and is 0 unless given. `--gap 2` is a good start:
+Formatting codes, such as `<i>`, `<font …>` and `{\an8}`, are dropped. A code that's never closed on its line is shown as text. A `<font ` code is refused, with its line's number, if another `<` comes before its `>`, and so is a `{\` code if another `{` comes before its `}`.
 
-    $ out/cuewriter --gap 2 example/harbour.srt example/print.json out/spaced
-
-Where there are fewer, the earlier cue ends sooner, by just enough. Here the first part of caption 2 ends on frame 385 instead of 387. That has no report line, though a cue that it leaves too brief is listed as usual. A reel's last cue is left alone.
-
-`--hold N` lets a cue that's too brief stay up to N of the machine's frames later, and `--lead N` lets it come up to N earlier. Each is a whole number from 0 to 240, and is 0 unless given. `--hold 24 --lead 6` is a good start:
-
-    $ out/cuewriter --hold 24 --lead 6 example/harbour.srt example/print.json out/held
-    missing: caption 3: Light the lamp.
-    shortened: caption 4: - Did you hear that? - Only the wind.
-    lengthened: caption 4, reel 1, frame 1800, from 30 to 53 frames: - Did you hear that? - Only the wind.
-
-Lengthening starts from the cues as `--gap` left them. Cues on one reel that share a caption, such as the parts of a split, grow as a group, so a part may slide, but the empty frames between parts stay as they are. Any other cue is a group alone. A group takes no more than it lacks, first at its end and then at its start. It leaves two empty frames beside the next and previous groups, or `--gap` if that's more. It stays on its reel, and its start never comes earlier across a splice where footage is missing. The report describes the cues as they're saved.
-
-The captions are a SubRip file in UTF-8, timed to a complete copy of the film. Formatting codes, such as `<i>`, `<font …>` and `{\an8}`, are dropped. A `<font ` code is refused, with the line, if another `<` comes before its `>`, and so is a `{\` code if another `{` comes before its `}`. A code that's never closed on its line is shown as text.
-
-The second file is the print's inspection report:
+**The print** is described by its inspection report, in JSON. This is example/print.json:
 
     {
       "title": "The Harbour",
@@ -44,36 +27,69 @@ The second file is the print's inspection report:
       ]
     }
 
-`caption_fps` is the frame rate of the translator's copy, and `projection_fps` the projector's. A rate may be a decimal, or a fraction such as `"24000/1001"`. A reel's `frames` is its length when complete, and `from` counts from 0 at the start of that complete reel.
+`caption_fps` is the frame rate of the translator's copy, and `projection_fps` is the projector's. A rate may be a decimal, or a fraction such as `"24000/1001"`. A reel's `frames` is its length when complete. `missing` lists the stretches that it has lost, and their `from` counts from 0 at the start of the complete reel.
+
+## Running it
+Building needs Stet, Python 3.11 or later and a C compiler. Run these from the top of the project:
+
+    $ stet build -o out/cuewriter
+    $ out/cuewriter example/harbour.srt example/print.json out/harbour
+    missing: caption 3: Light the lamp.
+    shortened: caption 4: - Did you hear that? - Only the wind.
+    too brief: caption 4, reel 1, frame 1800, has 30 of the 53 frames it needs: - Did you hear that? - Only the wind.
+
+That creates the folder out/harbour, with reel-01.cue, reel-02.cue and a copy of the printed report in report.txt. The folder has to be new, or an empty one, which is replaced. It can't be a link or `.`, and the folder above it has to exist. If you move the command, keep out/cuewriter.foreign beside it.
+
+The exit code is 0 if the files were saved, whatever the report says. It's 1 if the check through the old reader failed, 2 for bad input, and 3 if the files couldn't be saved, or were saved but the report couldn't be printed.
+
+## Reading the report
+In the example, the first reel has lost four seconds. They held all of caption 3 and the start of caption 4, which is now too brief to read. The report describes the cues as they're saved, in the machine's frames.
 
 | The report says | When |
 |-|-|
 | missing | A caption has lost footage, and keeps less than one film frame's length in all, so it's left out. One that has lost nothing is never missing, however brief. |
-| shortened | Some of its footage is missing, or it runs past the last reel, but it keeps a frame's length or more. It keeps all of its words. |
+| shortened | Some of a caption's footage is missing, or it runs past the last reel, but it keeps a frame's length or more. It keeps all of its words. |
 | joined | A caption, or part of one, is too brief to have a frame of its own, so it's shown with its neighbor. |
 | too brief | A cue is too fast for the reading speed, or lasts less than 20 frames. |
-| too large | A cue couldn't be made to fit two lines of the screen. |
+| too large | A cue couldn't be made to fit two lines of the screen. It's still saved. |
 | lengthened | A cue gained frames from `--hold` or `--lead`. It's also listed as too brief if it still is. These lines come together, in the order of the cues, after all the others except `no cues`. |
 | no cues | A reel has footage and no cue, as when the captions file is empty or cut off. These lines come last, in reel order. |
 
-The exit code is 0 if the files were saved, whatever the report says. It's 1 if the check through the old reader failed, 2 for bad input, and 3 if the files couldn't be saved, or were saved but the report couldn't be printed.
+## Options
+Each option takes a whole number, and frames here are the machine's.
+
+| Option | Default | What it does |
+|-|-|-|
+| `--columns N` | 42 | It sets the widest line that the screen can show. |
+| `--reading-speed N` | 17 | It sets how many characters can be read in a second. |
+| `--gap N` | 0 | It leaves N empty frames, up to 24, between a cue and the next on its reel. |
+| `--hold N` | 0 | It lets a cue that's too brief stay as much as N frames later, up to 240. |
+| `--lead N` | 0 | It lets a cue that's too brief come as much as N frames earlier, up to 240. |
+
+### Leaving a gap
+A blink of empty screen helps the audience to see the words change. `--gap 2` is a good start:
+
+    $ out/cuewriter --gap 2 example/harbour.srt example/print.json out/spaced
+    missing: caption 3: Light the lamp.
+    shortened: caption 4: - Did you hear that? - Only the wind.
+    too brief: caption 4, reel 1, frame 1800, has 30 of the 53 frames it needs: - Did you hear that? - Only the wind.
+
+Where fewer frames are empty, the earlier cue ends sooner, by just enough. Here the first part of caption 2 ends on frame 385 instead of 387. That has no report line, though a cue that it leaves too brief is listed as usual. A reel's last cue is left alone.
+
+### Lengthening cues that are too brief
+`--hold` and `--lead` give such cues the empty screen around them. `--hold 24 --lead 6` is a good start:
+
+    $ out/cuewriter --hold 24 --lead 6 example/harbour.srt example/print.json out/held
+    missing: caption 3: Light the lamp.
+    shortened: caption 4: - Did you hear that? - Only the wind.
+    lengthened: caption 4, reel 1, frame 1800, from 30 to 53 frames: - Did you hear that? - Only the wind.
+
+Lengthening starts from the cues as `--gap` left them. Cues on one reel that share a caption, such as the parts of a split, grow as a group, and any other cue is a group alone. A group takes as much as it can of what it lacks, and no more, first at its end and then at its start. The frames go to its too-brief cues, earliest first, so a part may slide, but the empty frames between parts stay as they are.
+
+A group leaves two empty frames beside the next and previous groups, or `--gap` if that's more. It stays on its reel, and its start never comes earlier across a splice, which is where footage is missing.
 
 ## Where captions are broken
-The best break is after a sentence, or before a new speaker. A sentence ends with one of these marks, which closing quotes and brackets may follow.
-
-| Writing | Marks that end a sentence |
-|-|-|
-| Latin, Cyrillic and others | `.` `!` `?` `…` `‼` `⁇` `⁈` `⁉` `‽` |
-| Chinese and Japanese | `。` `．` `｡` `！` `？` |
-| Arabic, Persian and Urdu | `۔` `؟` |
-| Armenian | `։` |
-| Amharic | `።` `፧` `፨` |
-| Hindi, Bengali and others | `।` `॥` |
-| Burmese | `။` |
-| Khmer | `។` `៕` |
-| Tibetan | `།` `༎` |
-| Mongolian | `᠃` `᠉` |
-| Rarer marks and scripts | `؝` `؞` `܀` `܁` `܂` `߹` `࠷` `࠹` `࠽` `࠾` `᙮` `᜵` `᜶` `᥄` `᥅` `᪨` `᪩` `᪪` `᪫` `᭎` `᭏` `᭚` `᭛` `᭟` `᭽` `᭾` `᭿` `᰻` `᰼` `᱾` `᱿` `⳹` `⳺` `⳻` `⳾` `⸮` `⸼` `⹓` `⹔` `꓿` `꘎` `꘏` `꛳` `꛷` `꡶` `꡷` `꣎` `꣏` `꤯` `꧉` `꩝` `꩞` `꩟` `꫰` `꫱` `꯫` `︒` `︕` `︖` `﹒` `﹖` `﹗` `𐩖` `𐩗` `𐽕` `𐽖` `𐽗` `𐽘` `𐽙` `𐾆` `𐾇` `𐾈` `𐾉` `𑁇` `𑁈` `𑂾` `𑂿` `𑃀` `𑃁` `𑅁` `𑅂` `𑅃` `𑇅` `𑇆` `𑇍` `𑇞` `𑇟` `𑈸` `𑈹` `𑈻` `𑈼` `𑊩` `𑏔` `𑏕` `𑑋` `𑑌` `𑗂` `𑗃` `𑗉` `𑗊` `𑗋` `𑗌` `𑗍` `𑗎` `𑗏` `𑗐` `𑗑` `𑗒` `𑗓` `𑗔` `𑗕` `𑗖` `𑗗` `𑙁` `𑙂` `𑜼` `𑜽` `𑜾` `𑥄` `𑥆` `𑩂` `𑩃` `𑪛` `𑪜` `𑱁` `𑱂` `𑻷` `𑻸` `𑽃` `𑽄` `𖩮` `𖩯` `𖫵` `𖬷` `𖬸` `𖭄` `𖵮` `𖵯` `𖺘` `𛲟` `𝪈` |
+The translator's lines are kept if there are at most two and they fit. Otherwise each speaker starts a line. The best break is after a sentence or before a new speaker, and the next best is after a clause or one of the translator's lines. A sentence ends with one of [the marks listed at the end](#the-marks-that-end-a-sentence), which closing quotes and brackets may follow.
 
 A closing quote or bracket that stands alone, as in `« Non. »`, belongs to the word before it. So does any mark that stands alone at the end of a translator's line, as in `I only wanted to –`, except an opening quote or bracket, which belongs with what follows. Breaks go as if there were no space before the mark, though the space is still shown and counted.
 
@@ -143,3 +159,18 @@ The old reader has to accept each file, and find exactly the times and lines tha
 - Breaks are sensible, and cues fit the screen or are listed as too large. A cue that's too large is still saved.
 - The files have the right names, and reach the disk. The folder appears whole or not at all, despite a crash, a failing disk or a second run.
 - The old writer and reader themselves.
+
+## The marks that end a sentence
+| Writing | Marks that end a sentence |
+|-|-|
+| Latin, Cyrillic and others | `.` `!` `?` `…` `‼` `⁇` `⁈` `⁉` `‽` |
+| Chinese and Japanese | `。` `．` `｡` `！` `？` |
+| Arabic, Persian and Urdu | `۔` `؟` |
+| Armenian | `։` |
+| Amharic | `።` `፧` `፨` |
+| Hindi, Bengali and others | `।` `॥` |
+| Burmese | `။` |
+| Khmer | `។` `៕` |
+| Tibetan | `།` `༎` |
+| Mongolian | `᠃` `᠉` |
+| Rarer marks and scripts | `؝` `؞` `܀` `܁` `܂` `߹` `࠷` `࠹` `࠽` `࠾` `᙮` `᜵` `᜶` `᥄` `᥅` `᪨` `᪩` `᪪` `᪫` `᭎` `᭏` `᭚` `᭛` `᭟` `᭽` `᭾` `᭿` `᰻` `᰼` `᱾` `᱿` `⳹` `⳺` `⳻` `⳾` `⸮` `⸼` `⹓` `⹔` `꓿` `꘎` `꘏` `꛳` `꛷` `꡶` `꡷` `꣎` `꣏` `꤯` `꧉` `꩝` `꩞` `꩟` `꫰` `꫱` `꯫` `︒` `︕` `︖` `﹒` `﹖` `﹗` `𐩖` `𐩗` `𐽕` `𐽖` `𐽗` `𐽘` `𐽙` `𐾆` `𐾇` `𐾈` `𐾉` `𑁇` `𑁈` `𑂾` `𑂿` `𑃀` `𑃁` `𑅁` `𑅂` `𑅃` `𑇅` `𑇆` `𑇍` `𑇞` `𑇟` `𑈸` `𑈹` `𑈻` `𑈼` `𑊩` `𑏔` `𑏕` `𑑋` `𑑌` `𑗂` `𑗃` `𑗉` `𑗊` `𑗋` `𑗌` `𑗍` `𑗎` `𑗏` `𑗐` `𑗑` `𑗒` `𑗓` `𑗔` `𑗕` `𑗖` `𑗗` `𑙁` `𑙂` `𑜼` `𑜽` `𑜾` `𑥄` `𑥆` `𑩂` `𑩃` `𑪛` `𑪜` `𑱁` `𑱂` `𑻷` `𑻸` `𑽃` `𑽄` `𖩮` `𖩯` `𖫵` `𖬷` `𖬸` `𖭄` `𖵮` `𖵯` `𖺘` `𛲟` `𝪈` |
