@@ -107,58 +107,55 @@ At a reel change, the caption's time on each side gives an exact place in its te
 - The printed report replaces marks for right-to-left text with `�`. The saved files keep them.
 
 ## What's proved
-The proofs start from the captions and the inspection report once they've been parsed. They say what a run saves if it finishes, and not that every run does.
+In short, it's proved that cues never overlap or cross a reel change, that each time is rounded once, and that no word is lost unless its caption is reported missing. Reading the inputs, most choices of where to break, and writing to the disk are only tested.
 
-**The print**
-- It has the report's two rates, and each reel has just the frames that the report gives it, less those reported missing.
+The proofs start from the captions and the inspection report once they've been parsed. They say what a run saves if it finishes, and not that every run does. `stet prove` checks them.
 
-**Times, before any gaps or lengthening** (src/plans.stet says what they should be)
-- Each cue starts and ends on the frames nearest to its exact times, so error can't accumulate. Those times come from its caption's own, the two rates, and the footage that its reel still has. The cues of a split caption share its time on each reel by their characters.
+**The print** has the inspection report's two rates. Each reel has just the frames that the report gives it, less those reported missing.
+
+**Cues stay apart, and keep their words.**
+- Two cues are never on the screen at once, and each has at least one frame, inside its reel's count of frames. That count is the nearest to the reel's exact length, and at least one if it has any footage.
+- A cue is only put on a reel that has some of its caption's footage.
+- The cues have every caption's words, once and in order, except for captions that have lost footage and keep less than one film frame's length.
+
+**Error can't accumulate.** These hold before any gaps or lengthening, and src/plans.stet states them exactly.
+- Each cue starts and ends on the frames nearest to its exact times. Those come from its caption's times, the two rates, and the footage that its reel still has. The cues of a split caption share its time on each reel by their characters.
 - The one exception is a cue that rounds to no frames. It's shown for one, or joins the cue that has that frame, whose times don't change. Two cues that each have frames are never joined.
-- A cue is only put on a reel that has some of its caption's footage. Which words go on each side of a reel change, or of any other break, is only tested, apart from the next point.
-- The place that's chosen for a reel change is the nearest sentence's end or new speaker, if there's one within twelve columns of the exact place. For a caption's second reel change, that leaves out the places before its first. Finding the sentences and speakers, counting the columns and the time on each side, ties, and cutting the caption at that place are only tested.
-- Two cues are never on the screen at once, and each lies inside its reel's count of frames. That count is the nearest to the reel's exact length, and at least one if it has any footage.
 
-**Gaps**
-- Making them changes nothing but cues' ends, which only come sooner. Every cue keeps at least one frame, and cues still never overlap.
+**The place that's chosen for a reel change** is the nearest sentence's end or new speaker, if there's one within twelve columns of the exact place. For a caption's second reel change, places before its first don't count. Finding those places, counting the columns and the time on each side, ties, and cutting the caption there are only tested.
+
+**Making gaps only ends cues sooner.**
 - No cue loses more frames than the gap after it lacks. So a reel's last cue loses none, and with `--gap 0` no cue does.
 - Every cue is left with `--gap` empty frames or more before the next on its reel, unless it's down to one frame. Lengthening may then give such a cue more frames, so a longer cue can be saved with a short gap too.
 
-**Lengthening, from the cues as `--gap` left them**
-- It changes nothing but times. Cues still never overlap, and each still lies inside its reel.
-- No cue loses a frame, only one that was too brief gains any, and a group that had no too-brief cue stays just as it was.
+**Lengthening only changes times, within these bounds.** How many frames a group does gain, and how its cues share them, is only tested.
+- No cue loses a frame, and only one that was too brief gains any. A group that had no too-brief cue stays just as it was.
 - No cue's start or end moves more than `--hold` frames later or `--lead` frames earlier. So with both at 0, nothing moves.
-- It never uses up a gap that was asked for. Between groups on a reel, it leaves at least two empty frames, or `--gap` if that's more. Where there were fewer already, it takes none. Inside a group, the empty frames stay as they were.
+- Between groups on a reel, it leaves at least two empty frames, or `--gap` if that's more. Where there were fewer already, it takes none. Inside a group, the empty frames stay as they were.
 - A group that started on or after a splice's frame never comes earlier than that frame. A later part of a group may still slide across a splice.
-- Those are limits on what it may do. How many frames a group does gain, and how its cues share them, is only tested.
 
-**Words and the report**
-- The cues have every caption's words, once and in order, except for captions that have lost footage and keep less than one film frame's length.
-- The captions that are left out are listed as missing, and no others are. A caption is listed as shortened just when it has lost footage and is still shown. Losing less than a millisecond doesn't count, and a caption that has lost nothing is never listed as missing.
-- Every cue that's too brief as it's saved is listed, and no other is called too brief. Every cue that was joined is listed too.
-- Every cue that gained frames is listed as lengthened, with what it gained, and no other is.
-- Every reel that has footage and no cue is listed, and no other reel is.
-- Those proofs say what's listed. That each is listed once and in order, the words and numbers on its line, and printing the report are only tested. So is counting a cue's characters, which decides whether it's too brief, both here and in lengthening.
+**The report lists the right things.** That each is listed once and in order, the words and numbers on its line, and printing it are only tested.
+- A caption is listed as missing just when it's left out, and as shortened just when it has lost footage and is still shown. Losing less than a millisecond doesn't count, and a caption that has lost nothing is never listed as missing.
+- A cue is listed as too brief just when it is, as it's saved. Counting its characters, which decides that both here and in lengthening, is only tested.
+- Every cue that was joined is listed. A cue is listed as lengthened, with what it gained, just when it gained frames.
+- A reel is listed just when it has footage and no cue.
 
-**What's saved**
-- There's a cue file for each reel. The old reader was given that file's very bytes, and found in them the reel's number and length, and its cues' times and words. That holds because it's checked on every run, and nothing is saved otherwise.
-- Those files, and the report on those same captions and cues, are all that's handed over to be written, and a save that succeeds leaves none out. The proof stops at `add_file` in src/main.stet, whose one line passes a file to the library.
+**Only checked files are saved.** There's a cue file for each reel, whose very bytes passed the check below. Those files, and the report on the same captions and cues, are all that's handed over to be written, and a save that succeeds leaves none out. The proof stops at `add_file` in src/main.stet, whose one line passes a file to the library.
 
 ## What's checked on every run
-The old reader has to accept each file, and find exactly the times and lines that were meant. The words that it finds, across all the reels, have to be those of the captions that aren't missing, in order. So it's this check, and not a proof of the encoding, that keeps wrong bytes from being saved.
+The old reader has to accept each file, and find in it the reel's number and length, and exactly the times and lines that were meant. The words that it finds, across all the reels, have to be those of the captions that aren't missing, in order. Otherwise nothing is saved. So it's this check, and not a proof of the encoding, that keeps wrong bytes from being saved.
 
 ## What's only tested
-- Cues that need no adjustment have the old writer's bytes. That's tried on generated texts, untidy SubRip files, overlaps around a frame's edge, and long films. NOTES.md has two mistakes that the old writer let through, and the command refuses.
-- Reading the two input files, and the options. Generated films, at many rates and with many missing stretches, go from text to the old reader, and each time is compared with an exact model's. So is each time in a film of 100 hours and 300 damaged reels.
-- Formatting codes are dropped, and nothing else is. That's compared with a model, on lines that are built from codes and near misses. Generated captions with mistyped codes keep every word, or are refused.
-- Each part of a split gets at least 20 frames before gaps are made, if any split into cues that fit allows it without parting a word from its mark, and the best such split is chosen. That's compared with a search of every split, on generated captions of up to a dozen words or so.
-- Each group gains all that it can of what it lacks and no more, at its end first, and its earliest too-brief cues have the frames. That's compared with a model that makes gaps and grows groups a frame at a time, on generated films. The limits and the report are also checked on a film of 100 hours.
-- A space before a closing mark changes no break. Generated captions with many kinds of marks have the same cues, lines and times as they do with a no-break space there.
-- The marks that end a sentence are just those in the table above.
-- The whole rule for a reel change is compared with a model, on generated captions over two reels and three.
-- Breaks are sensible, and cues fit the screen or are listed as too large. A cue that's too large is still saved.
-- The files have the right names, and reach the disk. The folder appears whole or not at all, despite a crash, a failing disk or a second run.
-- The old writer and reader themselves.
+`stet test --scripts` runs the tests.
+- **Cues that need no adjustment have the old writer's bytes.** That's tried on generated texts, untidy SubRip files, overlaps around a frame's edge, and long films. NOTES.md has two mistakes that the old writer let through, and the command refuses.
+- **The inputs and the options are read correctly.** Generated films, at many rates and with many missing stretches, go from text to the old reader, and each time is compared with an exact model's. So is each time in a film of 100 hours and 300 damaged reels.
+- **Formatting codes are dropped, and nothing else is.** That's compared with a model, on lines that are built from codes and near misses. Generated captions with mistyped codes keep every word, or are refused.
+- **Breaks are sensible,** and cues fit the screen or are listed as too large. The marks that end a sentence are just those in the table below. On generated captions, a space before a closing mark gives the same cues, lines and times as a no-break space does.
+- **Each part of a split gets at least 20 frames** before gaps are made, if any split into cues that fit allows it without parting a word from its mark, and the best such split is chosen. That's compared with a search of every split, on generated captions of up to a dozen words or so.
+- **Reel changes follow their whole rule.** That's compared with a model, on generated captions over two reels and three.
+- **Each group gains the right frames,** and shares them as described above. That's compared with a model that makes gaps and grows groups a frame at a time, on generated films. The bounds and the report are also checked on a film of 100 hours.
+- **The files have the right names, and reach the disk.** The folder appears whole or not at all, despite a crash, a failing disk or a second run.
+- **The old writer and reader work.** They have tests of their own.
 
 ## The marks that end a sentence
 | Writing | Marks that end a sentence |
